@@ -1,0 +1,76 @@
+// How the ox makes up his mind. His eyes go at once to the strongest urge, and his body follows
+// only when they've rested on it for a whole glance.
+import ./units { Strength, tick_ms }
+
+pub const glance_ms = 350
+
+// The first three are his own opinions, and the rest come from the rat.
+pub type Urge = shore | reeds | eddy | veer | steady | dash
+
+pub table Side | sign: Int {
+  left         | -1
+  ahead        | 0
+  right        | 1
+}
+
+// An urge, and the way that it would take him. Reeds on his other side are a different wish, so
+// they need a glance of their own.
+pub data Wish { urge: Urge, side: Side = :ahead }
+
+pub data Pull { wish: Wish, strength: Strength }
+
+// How far he has turned from straight ahead, with the right as positive.
+pub const full_turn = 50
+pub type Heading = Int where -full_turn <= it <= full_turn
+
+type Glance = Int where 0 <= it <= glance_ms
+
+pub type Mind {
+  pub readonly gaze: Wish,
+  pub readonly gazed_ms: Glance,
+  pub readonly following: Wish,
+  pub readonly heading: Heading,
+}
+  claim if @gazed_ms == glance_ms { @following == @gaze }
+
+pub fn Mind.new() -> Mind {
+  onward = Wish { urge: :shore }
+  Mind { gaze: onward, gazed_ms: glance_ms, following: onward, heading: 0 }
+}
+
+// Lets one tick pass. Nothing else can change a Mind.
+pub fn Mind.weigh(edit self, pulls: [Pull]) {
+  require pulls.size > 0
+
+  // His eyes are on an urge that no other beats.
+  claim any pull in pulls {
+    pull.wish == @gaze and every other in pulls { other.strength <= pull.strength }
+  }
+
+  // A glance starts over whenever his eyes move, and he acts on it just when it's complete.
+  claim @gazed_ms == if @gaze == old @gaze { min(old @gazed_ms + tick_ms, 350) } else { 0 }
+  claim @following == if @gazed_ms == 350 { @gaze } else { old @following }
+
+  // He never turns without warning, and after the warning he does turn the way that he's looking.
+  claim if @gazed_ms < 350 { @heading == old @heading }
+  claim if @gazed_ms == 350 {
+    left_to_turn(@heading, @gaze.side) == max(0, left_to_turn(old @heading, @gaze.side) - 1)
+  }
+
+  wish = strongest(pulls).wish
+  @gazed_ms = if wish == @gaze { min(@gazed_ms + tick_ms, glance_ms) } else { 0 }
+  @gaze = wish
+  if @gazed_ms == glance_ms {
+    @following = wish
+    @heading += (wish.side.sign * full_turn - @heading).clamp(-1, 1)
+  }
+}
+
+spec fn left_to_turn(heading: Int, side: Side) -> Int { (side.sign * full_turn - heading).abs() }
+
+// A tie goes to the one that's listed first.
+fn strongest(pulls: [Pull]) -> Pull {
+  require pulls.size > 0
+
+  pulls.max_by(pull => pull.strength) else panic("there's at least one pull")
+}
