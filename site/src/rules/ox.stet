@@ -1,0 +1,104 @@
+// The swimming ox.
+import ./mind { Mind, Pull, full_turn }
+import ./point { Point }
+import ./river { River, half_width, shore_y }
+import ./tricks { Trick, Tricks }
+import ./units { per_tick, tick_ms }
+import ./urges { Nudge }
+
+// His position is that of the crown of his head, and his mouth is this far ahead of it.
+pub const muzzle_length = 90.0
+
+const cruising_speed = 135.0
+const dashing_speed = 250.0
+const sideways_speed = 195.0
+const swift_boost = 110.0
+
+pub type Ox {
+  pub readonly at: Point = Point {},
+  pub readonly speed: F64 = 0.0,
+  pub readonly mind: Mind = Mind(),
+  pub readonly tricks: Tricks = Tricks(),
+  nudge: Nudge = Nudge {},
+  hungry_ms: Int = 0,
+}
+
+pub fn Ox.new() -> Ox { Ox {} }
+
+pub fn Ox.mouth(self) -> Point { Point { x: @at.x, y: @at.y + muzzle_length } }
+
+pub fn Ox.is_ashore(self) -> Bool { @mouth().y >= shore_y }
+
+// Everything that he wants just now. His own opinions come first, so they win a tie.
+pub fn Ox.pulls(self, river: River) -> List<Pull> {
+  claim result.size == 4
+
+  [
+    urges.shore,
+    urges.toward_reeds(river, @mouth(), @hungry_ms),
+    urges.from_eddy(river, @mouth()),
+    @nudge.pull(),
+  ]
+}
+
+pub fn Ox.is_tired_of(self, trick: Trick) -> Bool { @tricks.power(trick) <= urges.shore.strength }
+
+// Returns false if he ignores the trick, which still wears it down.
+pub fn Ox.feel(edit self, trick: Trick) -> Bool {
+  spec power = old @tricks.power(trick)
+  claim result == (power > 30)
+  claim @nudge == if result { Nudge { trick, power } } else { old @nudge }
+  claim @tricks.power(trick) < power or power == 0
+
+  // A trick can only add to his urges. It never steers him directly.
+  claim @mind == old @mind and identical(@at, old @at)
+
+  is_heeded = not @is_tired_of(trick)
+  nudge = Nudge { trick, power: @tricks.perform(trick) }
+  if is_heeded { @nudge = nudge }
+  is_heeded
+}
+
+pub fn Ox.is_eating(self, river: River) -> Bool {
+  @mind.following.urge == :reeds and river.has(:reeds, @mouth())
+}
+
+// Lets one tick pass.
+pub fn Ox.swim(edit self, edit river: River) {
+  claim any pull in old @pulls(river) {
+    pull.wish == @mind.gaze and every other in old @pulls(river) { other.strength <= pull.strength }
+  }
+
+  claim if @mind.heading != old @mind.heading {
+    @mind.gaze == old @mind.gaze and @mind.gazed_ms == 350 and @mind.following == @mind.gaze
+  }
+
+  @mind.weigh(@pulls(river))
+  @tricks.rest()
+  @nudge.age_ms += tick_ms
+  @hungry_ms += tick_ms
+  if @is_eating(river) {
+    river.graze(@mouth())
+    if not river.has(:reeds, @mouth()) { @hungry_ms = 0 }
+  }
+
+  @speed += per_tick(5.0 * (@wanted_speed(river) - @speed))
+  @at = @next_position()
+}
+
+fn Ox.wanted_speed(self, river: River) -> F64 {
+  if @is_eating(river) { return 0.0 }
+  own = if @mind.following.urge == :dash { dashing_speed } else { cruising_speed }
+  if river.has(:eddy, @mouth()) { return own * 0.35 }
+  if river.has(:swift, @at) { own + swift_boost } else { own }
+}
+
+// He can only move sideways while he's under way.
+fn Ox.next_position(self) -> Point {
+  sideways =
+    sideways_speed * F64(@mind.heading) / F64(full_turn) * min(@speed / cruising_speed, 1.0)
+  Point {
+    x: (@at.x + per_tick(sideways)).clamp(-half_width, half_width),
+    y: @at.y + per_tick(@speed),
+  }
+}

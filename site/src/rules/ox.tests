@@ -1,0 +1,67 @@
+import ./river { Feature, Kind }
+
+fn river_with(kind: Kind, x: F64, y: F64) -> River {
+  River { features: [Feature { id: 0, kind, at: Point { x, y } }] }
+}
+
+fn swim_for(edit ox: Ox, edit river: River, ms: Int) {
+  for _ in 0..ms / tick_ms { ox.swim(edit river) }
+}
+
+// Where he is four seconds after these tricks.
+fn position_after(take river: River, tricks: [Trick]) -> Point {
+  var ox = Ox { speed: cruising_speed }
+  for trick in tricks { _ = ox.feel(trick) }
+  swim_for(edit ox, edit river, 4_000)
+  ox.at
+}
+
+test "each trick moves him in its own way" {
+  alone = position_after(River {}, [])
+  expect alone.x == 0.0 and 539.0 < alone.y < 541.0
+  expect -300.0 < position_after(River {}, [:left_ear]).x < -200.0
+  expect 200.0 < position_after(River {}, [:right_ear]).x < 300.0
+  expect position_after(River {}, [:right_ear, :horns]) == alone
+  expect position_after(River {}, [:tail]).y > alone.y + 200.0
+}
+
+test "each tug turns him less than the last, and he ignores the fourth" {
+  once = position_after(River {}, [Trick.right_ear; 1]).x
+  twice = position_after(River {}, [Trick.right_ear; 2]).x
+  thrice = position_after(River {}, [Trick.right_ear; 3]).x
+  expect once > twice > thrice > 0.0
+
+  var ox = Ox()
+  for is_heeded in [true, true, true, false, false] { expect ox.feel(:right_ear) == is_heeded }
+}
+
+test "left alone, he turns aside for reeds, eats them and swims on" {
+  var ox = Ox(), river = river_with(:reeds, each(-240.0, 0.0, 240.0), 900.0)
+  swim_for(edit ox, edit river, 12_000)
+  expect river.features.is_empty()
+  expect ox.mind.following.urge == :shore and 1_250.0 < ox.at.y < 1_400.0
+}
+
+test "a fresh trick beats his appetite, and a worn one doesn't" {
+  var ox = Ox(), river = river_with(:reeds, 100.0, 170.0)
+  for urge in [mind.Urge.steady, :steady, :reeds] {
+    _ = ox.feel(:horns)
+    ox.swim(edit river)
+    expect ox.mind.gaze.urge == urge
+  }
+}
+
+test "left alone, he swims round an eddy" {
+  var ox = Ox(), river = river_with(:eddy, each(-60.0, 0.0, 60.0), 700.0)
+  for _ in 0..1_600 {
+    ox.swim(edit river)
+    expect not river.has(:eddy, ox.mouth())
+  }
+
+  expect ox.at.y > 900.0
+}
+
+test "swift water speeds him up, and an eddy that he's driven into slows him" {
+  expect position_after(river_with(:swift, 0.0, 300.0), []).y > 740.0
+  expect position_after(river_with(:eddy, 0.0, 260.0), [:tail]).y < 500.0
+}
