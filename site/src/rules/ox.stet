@@ -27,6 +27,18 @@ pub fn Ox.new() -> Ox { Ox {} }
 
 pub fn Ox.mouth(self) -> Point { Point { x: @at.x, y: @at.y + muzzle_length } }
 
+// How far his body has swung round, in degrees. A turn to the right is positive.
+pub fn Ox.angle(self) -> F64 { 28.0 * F64(@mind.heading) / F64(full_turn) }
+
+// Where a part of his body is on the river, given how far it is from his crown.
+pub fn Ox.point_on_body(self, offset: Point) -> Point {
+  (sine, cosine) = (@angle().to_radians().sin(), @angle().to_radians().cos())
+  Point {
+    x: @at.x + offset.x * cosine + offset.y * sine,
+    y: @at.y - offset.x * sine + offset.y * cosine,
+  }
+}
+
 pub fn Ox.is_ashore(self) -> Bool { @mouth().y >= shore_y }
 
 // Everything that he wants just now. His own opinions come first, so they win a tie.

@@ -1,0 +1,91 @@
+// The rat while he's on the ox. Every path runs out from between the horns, so he has to pass them
+// on his way from one place to another.
+import ./point { Point }
+import ./tricks { Trick }
+import ./units { tick_ms }
+
+// Where each trick is done, measured from the crown of the ox's head.
+pub table spot(trick: Trick) -> Point {
+  :left_ear  => Point { x: -92.0, y: 22.0 }
+  :right_ear => Point { x: 92.0, y: 22.0 }
+  :horns     => Point {}
+  :tail      => Point { y: -225.0 }
+}
+
+// How long the run there takes, from the horns.
+table run_ms(trick: Trick) -> Int {
+  :left_ear or :right_ear => 180
+  :horns                  => 0
+  :tail                   => 520
+}
+
+pub const clinging_ms = 2_500
+
+const tip_of_tail = Point { y: -290.0 }
+
+pub type Rider {
+  pub readonly path: Trick = :horns,
+  along_ms: Int = 0,
+  pub readonly errand: Trick? = none,
+  clings_for_ms: Int = 0,
+  swept_from: Point = Point {},
+}
+
+pub fn Rider.new() -> Rider { Rider {} }
+
+pub fn Rider.is_clinging(self) -> Bool { @clings_for_ms > 0 }
+
+// Where he is, measured from the crown of the ox's head.
+pub fn Rider.offset(self) -> Point {
+  if not @is_clinging() {
+    return Point {}.toward(spot(@path), F64(@along_ms) / F64(max(1, run_ms(@path))))
+  }
+
+  carried = min(F64(clinging_ms - @clings_for_ms) / 500.0, 1.0)
+  climbed = max(1.0 - F64(@clings_for_ms) / 400.0, 0.0)
+  @swept_from.toward(tip_of_tail, carried).toward(spot(:tail), climbed)
+}
+
+// The head and the shoulders stay above a wave. The ears, the rump and the tail go under.
+pub fn Rider.is_low(self) -> Bool { @along_ms * 2 > run_ms(@path) }
+
+// A new errand replaces the one that he's on.
+pub fn Rider.send(edit self, trick: Trick) {
+  if not @is_clinging() { @errand = trick }
+}
+
+// Lets one tick pass. Returns the trick that he does, if he has just got there.
+pub fn Rider.scamper(edit self) -> Trick? {
+  claim if result is some(trick) {
+    old @errand == trick and @errand is none and @path == trick and @along_ms >= run_ms(trick)
+  }
+
+  @clings_for_ms = max(0, @clings_for_ms - tick_ms)
+  errand = try @errand
+  if @along_ms == 0 { @path = errand }
+  if @path != errand {
+    @along_ms -= tick_ms
+  } else if @along_ms < run_ms(errand) {
+    @along_ms += tick_ms
+  } else {
+    return @errand.take()
+  }
+
+  none
+}
+
+// Returns true if the wave sweeps him off, which leaves him hanging on to the tail.
+pub fn Rider.meet_wave(edit self) -> Bool {
+  claim result == (old @is_low() and not old @is_clinging())
+  claim if result { @is_clinging() and @errand is none } else { identical(self, old self) }
+
+  if @is_clinging() or not @is_low() { return false }
+  self = Rider {
+    path: :tail,
+    along_ms: run_ms(:tail),
+    clings_for_ms: clinging_ms,
+    swept_from: @offset(),
+  }
+
+  true
+}
