@@ -47,7 +47,7 @@ pub fn Rider.offset(self) -> Point {
 }
 
 // The head and the shoulders stay above a wave. The ears, the rump and the tail go under.
-pub fn Rider.is_low(self) -> Bool { @along_ms * 2 > run_ms(@path) }
+pub fn Rider.is_low(self) -> Bool { @along_ms > run_ms(@path) / 2 }
 
 // A new errand replaces the one that he's on.
 pub fn Rider.send(edit self, trick: Trick) {
