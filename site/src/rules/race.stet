@@ -1,0 +1,156 @@
+// One whole race, from the start to the last animal ashore.
+import random
+import ./calendar { Arrivals }
+import ./ox { Ox }
+import ./rat { Leap, Rat }
+import ./rider { Rider }
+import ./rivals { Rival, line_up }
+import ./river { Crossing, River, shore_y }
+import ./tricks { Trick }
+import ./units { tick_ms }
+import ./zodiac { Animal }
+
+// The leap is held back until the shore is this near, so that a stray press can't waste it.
+const leap_opens_at = 700.0
+
+const wave_warning_at = 640.0
+const crest_half_width = 12.0
+
+// Something that the page may want to say or play a sound for.
+pub type Event = heeded(Trick) | ignored(Trick) | swept | splashed | landed(Animal)
+
+pub type Race {
+  pub readonly crossing: Crossing,
+  pub readonly clock_ms: Int = 0,
+  pub readonly river: River,
+  pub readonly ox: Ox = Ox(),
+  pub readonly rat: Rat = :riding(Rider()),
+  pub readonly rivals: List<Rival>,
+  pub readonly arrivals: Arrivals = Arrivals(),
+}
+  claim every arrival in @arrivals.list { arrival.at_ms <= @clock_ms }
+
+pub fn Race.new(crossing: Crossing, seed: Int) -> Race {
+  var rng = random.new(seed)
+  Race { crossing, river: River.generate(crossing, edit rng), rivals: line_up(crossing, edit rng) }
+}
+
+pub fn Race.is_ashore(self, animal: Animal) -> Bool {
+  match animal {
+    :rat => @rat is :ashore(_)
+    :ox => @ox.is_ashore()
+    else => @rivals.any(rival => rival.animal == animal and rival.is_ashore())
+  }
+}
+
+pub fn Race.has_footing(self) -> Bool { @rat is :riding(on_back) and not on_back.is_clinging() }
+
+pub fn Race.send_rat(edit self, trick: Trick) {
+  if edit @rat is :riding(on_back) { on_back.send(trick) }
+}
+
+// The leap that the rat would make now, if he may.
+pub fn Race.possible_leap(self) -> Leap? {
+  if not @has_footing() or @ox.at.y < shore_y - leap_opens_at { return none }
+  Leap(@rat.position(@ox), @ox.speed)
+}
+
+// Returns false if he can't leap.
+pub fn Race.leap(edit self) -> Bool {
+  claim result == (old @possible_leap() is not none)
+  claim if result {
+    old @rat is :riding(_) and @rat is :leaping(_)
+  } else {
+    identical(self, old self)
+  }
+
+  @rat = :leaping(@possible_leap() else return false)
+  true
+}
+
+pub fn Race.is_wave_coming(self) -> Bool {
+  rat_y = @rat.position(@ox).y
+  @rat is :riding(_) and @river.waves.any(wave => rat_y < wave.y < @ox.at.y + wave_warning_at)
+}
+
+// Lets one tick pass, and returns what happened in it.
+pub fn Race.tick(edit self) -> List<Event> {
+  // An animal is written down in the very tick when it reaches the shore, after all who came
+  // before.
+  claim every animal: Animal {
+    @arrivals.has(animal) == ((old self).arrivals.has(animal) or @is_ashore(animal))
+  }
+
+  claim @arrivals.list.size >= old @arrivals.list.size
+  claim every i, arrival in @arrivals.list {
+    if i < old @arrivals.list.size {
+      arrival == (old self).arrivals.list[i]
+    } else {
+      arrival.at_ms == @clock_ms
+    }
+  }
+
+  // There's no way back onto the ox, so there's no second leap.
+  claim if old @rat is not :riding(_) { @rat is not :riding(_) }
+
+  var events = List<Event>()
+  @clock_ms += tick_ms
+  @roll_waves()
+  if not @ox.is_ashore() { @ox.swim(edit @river) }
+  for edit rival in @rivals { rival.swim(@clock_ms, @ox.at) }
+  if @move_rat() is some(event) { events.push(event) }
+  for animal in Animal.all {
+    if @is_ashore(animal) and not @arrivals.has(animal) {
+      @arrivals.record(animal, @clock_ms)
+      events.push(:landed(animal))
+    }
+  }
+
+  events
+}
+
+// The shallows are calm, since a wave that came straight off the beach would give no warning.
+fn Race.roll_waves(edit self) {
+  @river.roll_waves()
+  if @ox.at.y > shore_y - 1_500.0 { @river.waves.retain(wave => wave.y < shore_y - 500.0) }
+}
+
+fn Race.move_rat(edit self) -> Event? {
+  if @rat is :riding(_) { return @ride() }
+  was_leaping = @rat is :leaping(_)
+  @rat = @rat.moved_on()
+  if was_leaping and @rat is :paddling(_) { :splashed } else { none }
+}
+
+fn Race.ride(edit self) -> Event? {
+  rat_y = @rat.position(@ox).y
+  is_under_crest = @river.waves.any(wave => (wave.y - rat_y).abs() < crest_half_width)
+  :riding(on_back) = edit @rat else return none
+  if @ox.is_ashore() {
+    // A rat who never leapt walks up to the horns and hops down, after the ox.
+    on_back.send(:horns)
+    if on_back.scamper() is not none { _ = @leap() }
+    return none
+  }
+
+  if is_under_crest and on_back.meet_wave() { return :swept }
+  trick = try on_back.scamper()
+  if @ox.feel(trick) { :heeded(trick) } else { :ignored(trick) }
+}
+
+// How far across an animal is, from 0 to 1.
+pub fn Race.progress(self, animal: Animal) -> F64 {
+  y = match animal {
+    :rat => @rat.position(@ox).y
+    :ox => @ox.mouth().y
+    else => @rivals.first_where(rival => rival.animal == animal)?.at.y else panic("no such rival")
+  }
+
+  (y / shore_y).clamp(0.0, 1.0)
+}
+
+// Everyone in their order so far: those ashore, and then the rest by how far they've come.
+pub fn Race.standings(self) -> List<Animal> {
+  afloat = Animal.all.filter(animal => not @arrivals.has(animal))
+  @arrivals.list.map(arrival => arrival.animal) + afloat.sorted_by(animal => -@progress(animal))
+}

@@ -1,0 +1,90 @@
+import ./calendar { Calendar }
+import ./players { Player, play }
+import ./river { Wave }
+
+fn calendar_of(race: Race) -> Calendar { race.arrivals.calendar() else panic("it isn't over") }
+
+fn on_open_water() -> Race { Race { ..Race(:dawn, 1), river: River {} } }
+
+fn tick_until_ox_at(edit race: Race, y: F64) -> List<Event> {
+  var events = List<Event>()
+  while race.ox.at.y < y { events.append(race.tick()) }
+  events
+}
+
+test "the calendar agrees with a judge who watches the shoreline, whatever the player does" {
+  set_time_limit(120s)
+  seed = each(0..4)
+  var race = Race(each(Crossing.all), seed), rng = random.new(seed), seen = List<(Animal, Int)>()
+  while seen.size < 12 {
+    expect race.clock_ms < 150_000 and race.arrivals.calendar() is none
+    if rng.chance(0.01) { race.send_rat(Trick.all[rng.below(4)]) }
+    if rng.chance(0.001) { _ = race.leap() }
+    _ = race.tick()
+
+    var touching = race.rivals.filter(rival => rival.at.y >= 8_200.0).map(rival => rival.animal)
+    if race.ox.at.y + 90.0 >= 8_200.0 { touching.insert(0, :ox) }
+    if race.rat is :ashore(at) and at.y >= 8_200.0 { touching.insert(0, :rat) }
+    for animal in touching {
+      if not seen.any(entry => entry.0 == animal) { seen.push((animal, race.clock_ms)) }
+    }
+  }
+
+  expect calendar_of(race).places.map(place => (place.animal, place.at_ms)) == seen
+  expect race.standings() == seen.map(entry => entry.0)
+}
+
+test "the rat beats the ox only by a leap that's neither early nor late" {
+  (distance, beats_ox) = each((600.0, false), (320.0, true), (200.0, true), (150.0, false))
+  var race = on_open_water()
+  _ = tick_until_ox_at(edit race, shore_y - distance)
+  expect race.leap() and not race.leap()
+  result = calendar_of(play(race, :idle))
+  expect (result.place_of(:rat) < result.place_of(:ox)) == beats_ox
+}
+
+test "a rat who never leaps gets ashore after the ox" {
+  result = calendar_of(play(on_open_water(), :idle))
+  expect result.place_of(:rat) > result.place_of(:ox)
+}
+
+test "there's no leaping until the shore is near" {
+  var race = on_open_water()
+  _ = tick_until_ox_at(edit race, shore_y - 710.0)
+  expect not race.leap() and race.has_footing()
+}
+
+test "a wave sweeps the rat off every place but the horns" (trick: Trick) {
+  var race = Race { ..Race(:dawn, 1), river: River { waves: [Wave { id: 0, y: 700.0 }] } }
+  race.send_rat(trick)
+  events = tick_until_ox_at(edit race, 900.0)
+  expect events.count(event => event == :swept) == if trick == :horns { 0 } else { 1 }
+}
+
+test "no wave strikes without a second's warning" {
+  set_time_limit(120s)
+  var race = Race(:night, each(0..5)), warned_ms = 0, sweeps = 0
+  race.send_rat(:tail)
+  while not race.ox.is_ashore() {
+    warned_ms = if race.is_wave_coming() { warned_ms + tick_ms } else { 0 }
+    if race.tick().has(:swept) {
+      expect warned_ms >= 1_000
+      sweeps += 1
+    }
+  }
+
+  expect sweeps > 3
+}
+
+test "every crossing can be won" (crossing: Crossing) {
+  set_time_limit(120s)
+  expect List.filled_by(10, i => i).any(seed => {
+    calendar_of(play(Race(crossing, seed), :skilled)).place_of(:rat) == 0
+  })
+}
+
+test "doing nothing loses, and so does doing one trick over and over" {
+  set_time_limit(120s)
+  race = play(Race(:dawn, each(0..3)), each(Player.idle, Player.mashing))
+  expect calendar_of(race).place_of(:rat) >= 6
+}
