@@ -1,0 +1,42 @@
+// The race as the player sees it, from a camera that follows the ox.
+import ../rules/ox { Ox }
+import ../rules/point { Point }
+import ../rules/race { Race }
+import ../rules/river { shore_y }
+import ./ox_figure
+import ./svg { move_to }
+import ./water
+
+// The view box is the least that's shown. A wider or taller window shows more river around it.
+pub view Scene(race: Race) {
+  live top = min(race.ox.at.y - 350.0, shore_y - 580.0)
+
+  fn is_in_view(y: F64) -> Bool { @top - 300.0 < y < @top + 1_500.0 }
+
+  <svg
+    class="scene"
+    viewBox="-310 0 620 900"
+    preserveAspectRatio="xMidYMin meet"
+    role="img"
+    aria-label="The river"
+  >
+    <g transform={move_to(Point { x: -race.ox.at.x, y: -@top })}>
+      <water.Surface/>
+      for feature in race.river.features {
+        if is_in_view(feature.at.y) { <water.InTheWater feature={feature}/> }
+      }
+      <g transform={pose(race.ox)}>
+        <ox_figure.LowParts is_dashing={race.ox.mind.following.urge == :dash}/>
+      </g>
+      for wave in race.river.waves {
+        if is_in_view(wave.y) { <water.RollingWave y={wave.y}/> }
+      }
+      <g class="ox" transform={pose(race.ox)}>
+        <ox_figure.HighParts gaze={race.ox.mind.gaze} is_chewing={race.ox.is_eating(race.river)}/>
+      </g>
+    </g>
+  </svg>
+}
+
+// He swims down the screen, so a turn to the right is counterclockwise.
+fn pose(ox: Ox) -> Text { "{move_to(ox.at)} rotate({(-ox.angle()).to_fixed(1)})" }

@@ -1,0 +1,24 @@
+// Helpers for page tests, which start a race and read the drawing back.
+import test_tabs { BrowserTab, css, open_tab }
+import ./rules/point { Point }
+
+pub fn start_race() -> BrowserTab {
+  tab = open_tab("/")
+  tab.set_frame_rate(20)
+  tab.click("Start the race")
+  tab
+}
+
+// The numbers in one part of an element's transform, such as its "translate(3 4)".
+fn numbers_in(tab: BrowserTab, selector: Str, part: Str) -> List<F64> {
+  transform = tab.attribute(css(selector), "transform") else panic("it has no transform")
+  rest = transform.cut_text("{part}(").1 else panic("its transform has no such part")
+  rest.cut(')').0.split(' ').list().map(word => word.to_float() else panic("that's no number"))
+}
+
+pub fn position(tab: BrowserTab, selector: Str) -> Point {
+  numbers = numbers_in(tab, selector, "translate")
+  Point { x: numbers[0], y: numbers[1] }
+}
+
+pub fn rotation(tab: BrowserTab, selector: Str) -> F64 { numbers_in(tab, selector, "rotate")[0] }
