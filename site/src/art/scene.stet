@@ -3,8 +3,10 @@ import ../rules/ox { Ox }
 import ../rules/point { Point }
 import ../rules/race { Race }
 import ../rules/river { shore_y }
+import ./banks
 import ./ox_figure
 import ./svg { move_to }
+import ./swimmers { Swimmer }
 import ./water
 
 // The view box is the least that's shown. A wider or taller window shows more river around it.
@@ -24,6 +26,13 @@ pub view Scene(race: Race) {
       <water.Surface/>
       for feature in race.river.features {
         if is_in_view(feature.at.y) { <water.InTheWater feature={feature}/> }
+      }
+      if is_in_view(-200.0) { <banks.NearBank/> }
+      if is_in_view(shore_y) { <banks.FarBank ox_x={race.ox.at.x}/> }
+      for rival in race.rivals {
+        if is_in_view(rival.at.y) {
+          <Swimmer rival={rival} place={race.arrivals.place_of(rival.animal)}/>
+        }
       }
       <g transform={pose(race.ox)}>
         <ox_figure.LowParts is_dashing={race.ox.mind.following.urge == :dash}/>

@@ -26,6 +26,11 @@ pub fn Arrivals.has(self, animal: Animal) -> Bool {
   @list.any(arrival => arrival.animal == animal)
 }
 
+// The animal's place, counting from 0, if it's ashore.
+pub fn Arrivals.place_of(self, animal: Animal) -> Int? {
+  @list.find_where(arrival => arrival.animal == animal)
+}
+
 // Adds the animal after all those who came before, unless it's there already.
 pub fn Arrivals.record(edit self, animal: Animal, at_ms: Int) {
   proved require every earlier in @list { earlier.at_ms <= at_ms }
