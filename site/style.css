@@ -25,3 +25,26 @@
   color: var(--ink);
   background: linear-gradient(color-mix(in srgb, var(--sky) 32%, var(--water)), var(--water) 65%);
 }
+
+/* Everything that lies over the river is cut from the same paper. */
+.paper {
+  border: 2px solid var(--ink);
+  border-radius: var(--radius);
+  color: var(--ink);
+  background: var(--paper);
+  box-shadow: 0 3px 0 rgb(0 0 0 / 0.25);
+}
+
+.gauge { display: block; height: 0.5rem; border-radius: 1rem; background: var(--paper-shade); }
+.gauge > span { display: block; height: 100%; border-radius: inherit; background: var(--gauge-color); }
+
+.dashboard {
+  position: absolute;
+  inset: auto 1rem 1rem;
+  display: flex;
+  align-items: end;
+  justify-content: space-between;
+  pointer-events: none;
+  user-select: none;
+}
+.dashboard > * { pointer-events: auto; }

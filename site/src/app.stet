@@ -1,12 +1,31 @@
 // Rat on the Ox: a race across the zodiac river.
+import widgets/shortcuts
 import ./art/scene { Scene }
 import ./game
+import ./keys
+import ./panels/pad { Pad }
+
+var listener = shortcuts.Listener()
+
+fn press(event: KeyEvent) {
+  if game.phase != :racing { return }
+  order = @listener.press(event, keys.racing_commands()) else return
+
+  // A key that's held down would wear its trick out at once.
+  if event.repeat { return }
+  match order {
+    :send(trick) => game.send_rat(trick)
+    :leap => game.leap()
+  }
+}
 
 view Page() {
-  <main class="game light at-{game.race.crossing.name}">
-    <Scene race={game.race}/>
+  <main class="game light at-{game.race.crossing.name}" on.keydown={press(event)}>
+    <Scene race={game.race} news={game.news} on.touch={game.send_rat(value)}/>
     if game.phase == :waiting {
       <button class="primary" autofocus on.click={game.start()}>"Start the race"</button>
+    } else {
+      <div class="dashboard"><Pad/></div>
     }
   </main>
 }

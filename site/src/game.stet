@@ -1,6 +1,7 @@
 // The state of the game, and the loop that moves it on.
-import ./rules/race { Race }
+import ./rules/race { Event, Race }
 import ./rules/river { Crossing }
+import ./rules/tricks { Trick }
 import ./rules/units { tick_ms }
 
 pub type Phase = waiting | racing
@@ -8,9 +9,33 @@ pub type Phase = waiting | racing
 pub var phase = Phase.waiting
 pub var race = new_race(:dawn)
 
+// The last thing that happened to the rat, and when.
+var latest: (Event, Int)? = none
+
+// That same event, for as long as it's worth showing.
+pub live news: Event? = if @latest is some((event, at_ms)) and @race.clock_ms - at_ms < 1_000 {
+  event
+} else {
+  none
+}
+
 fn new_race(crossing: Crossing) -> Race { Race(crossing, Random.below(1_000_000_000)) }
 
 pub fn start() { @phase = :racing }
+
+pub fn send_rat(trick: Trick) {
+  if @phase == :racing { @race.send_rat(trick) }
+}
+
+pub fn leap() {
+  if @phase == :racing { _ = @race.leap() }
+}
+
+fn tick() {
+  for event in @race.tick() {
+    if event is not :landed(_) { @latest = (event, @race.clock_ms) }
+  }
+}
 
 task run_race {
   run while @phase == :racing
@@ -24,7 +49,7 @@ task run_race {
     last_frame = now
     while owed_ms >= F64(tick_ms) {
       owed_ms -= F64(tick_ms)
-      _ = @race.tick()
+      tick()
     }
   }
 }

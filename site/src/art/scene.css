@@ -7,3 +7,5 @@
   stroke-linejoin: round;
   user-select: none;
 }
+
+.spot { fill: transparent; cursor: pointer; touch-action: none; -webkit-tap-highlight-color: transparent; }

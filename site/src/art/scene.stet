@@ -1,16 +1,19 @@
 // The race as the player sees it, from a camera that follows the ox.
 import ../rules/ox { Ox }
 import ../rules/point { Point }
-import ../rules/race { Race }
+import ../rules/race { Event, Race }
+import ../rules/rider { spot }
 import ../rules/river { shore_y }
+import ../rules/tricks { Trick }
 import ./banks
 import ./ox_figure
+import ./rat_figure { RatFigure }
 import ./svg { move_to }
 import ./swimmers { Swimmer }
 import ./water
 
 // The view box is the least that's shown. A wider or taller window shows more river around it.
-pub view Scene(race: Race) {
+pub view Scene(race: Race, news: Event?, on.touch: Trick) {
   live top = min(race.ox.at.y - 350.0, shore_y - 580.0)
 
   fn is_in_view(y: F64) -> Bool { @top - 300.0 < y < @top + 1_500.0 }
@@ -43,6 +46,19 @@ pub view Scene(race: Race) {
       <g class="ox" transform={pose(race.ox)}>
         <ox_figure.HighParts gaze={race.ox.mind.gaze} is_chewing={race.ox.is_eating(race.river)}/>
       </g>
+      <RatFigure
+        rat={race.rat}
+        at={race.rat.position(race.ox)}
+        is_working={news is some(:heeded(_) | :ignored(_))}
+      />
+      for trick in Trick.all {
+        <circle
+          class="spot at-{trick.name}"
+          r="52"
+          transform={move_to(race.ox.point_on_body(spot(trick)))}
+          on.pointerdown={if event.button == 0 { on.touch(trick) }}
+        />
+      }
     </g>
   </svg>
 }

@@ -1,0 +1,43 @@
+// The buttons, laid out like the arrow keys. Each shows how fresh its trick is.
+import widgets/shortcuts { KeyCaps }
+import ../game
+import ../keys { control_for }
+import ../rules/tricks { Trick }
+
+pub view Pad() {
+  live leap = game.race.possible_leap()
+
+  <section class="pad" aria-label="Tricks">
+    for trick in Trick.all { <TrickButton trick={trick}/> }
+    <button
+      class="paper leap"
+      class.ready={@leap?.reaches_shore() else false}
+      aria-label="Leap"
+      disabled={@leap is none}
+      on.click={game.leap()}
+    >
+      <KeyCaps keys="space"/>
+      <strong>"Leap"</strong>
+    </button>
+  </section>
+}
+
+view TrickButton(trick: Trick) {
+  live control = control_for(trick)
+  live power = game.race.ox.tricks.power(trick)
+  live is_worn_out = game.race.ox.is_tired_of(trick)
+
+  <button
+    class="paper for-{trick.name}"
+    class.worn={@is_worn_out}
+    aria-label={@control.label}
+    aria-describedby="effect-{trick.name}"
+    on.click={game.send_rat(trick)}
+  >
+    <span class="name"><KeyCaps keys={@control.arrow}/><strong>{@control.label}</strong></span>
+    <small id="effect-{trick.name}">
+      if @is_worn_out { "rest it" } else { {@control.effect} }
+    </small>
+    <span class="gauge"><span style.width="{@power}%"></span></span>
+  </button>
+}
