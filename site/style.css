@@ -48,3 +48,21 @@
   user-select: none;
 }
 .dashboard > * { pointer-events: auto; }
+
+/* An urge has one color, in the ox's thought and in the list of what he wants. */
+.urge-shore { --urge-color: #7a4a26; }
+.urge-reeds { --urge-color: #3c7d1e; }
+.urge-eddy { --urge-color: #3560c0; }
+.urge-veer, .urge-steady, .urge-dash { --urge-color: var(--red); }
+
+.hint { flex: 1; padding: 0 1rem; text-align: center; pointer-events: none; }
+.hint p {
+  display: inline-block;
+  margin: 0;
+  padding: 0.45rem 1.1rem;
+  border-radius: 1.4rem;
+  font: 700 1.15rem/1.25 var(--font-heading);
+  color: var(--paper);
+  background: rgb(30 20 18 / 0.8);
+}
+.hint .urgent { background: var(--red); outline: 3px solid var(--gold); }

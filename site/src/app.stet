@@ -2,7 +2,9 @@
 import widgets/shortcuts
 import ./art/scene { Scene }
 import ./game
+import ./hints { hint_for }
 import ./keys
+import ./panels/opinions { Opinions }
 import ./panels/pad { Pad }
 
 var listener = shortcuts.Listener()
@@ -25,7 +27,19 @@ view Page() {
     if game.phase == :waiting {
       <button class="primary" autofocus on.click={game.start()}>"Start the race"</button>
     } else {
-      <div class="dashboard"><Pad/></div>
+      <Dashboard/>
     }
   </main>
+}
+
+view Dashboard() {
+  <div class="dashboard">
+    <Opinions pulls={game.race.ox.pulls(game.race.river)} gaze={game.race.ox.mind.gaze}/>
+    <div class="hint" role="status">
+      if hint_for(game.race, game.news) is some(hint) {
+        <p class.urgent={hint.is_urgent}>{hint.text}</p>
+      }
+    </div>
+    <Pad/>
+  </div>
 }

@@ -1,5 +1,5 @@
 import test_tabs { BrowserTab, css, open_tab, wait }
-import ./reading { position, rotation, start_race }
+import ./reading { gauge, position, rotation, start_race, wait_until }
 
 with test_tabs
 
@@ -20,10 +20,7 @@ test "ten rivals line up, each with its own face" {
   }
 }
 
-fn freshness(tab: BrowserTab, trick: Str) -> Text {
-  style = tab.attribute(css(".for-{trick} .gauge > span"), "style") else panic("it has no width")
-  style.replace("width:", "").replace(";", "").trim()
-}
+fn freshness(tab: BrowserTab, trick: Str) -> Int { gauge(tab, ".for-{trick}") }
 
 test "an arrow, a letter, a button and a touch all send the rat to tug the left ear" {
   tab = start_race()
@@ -37,7 +34,7 @@ test "an arrow, a letter, a button and a touch all send the rat to tug the left 
   wait(1s)
   expect position(tab, ".rat").x < position(tab, ".ox").x - 80.0
   expect position(tab, ".ox").x < -40.0 and rotation(tab, ".ox") == 28.0
-  expect freshness(tab, "left_ear") == "75%" and freshness(tab, "right_ear") == "100%"
+  expect freshness(tab, "left_ear") == 75 and freshness(tab, "right_ear") == 100
 }
 
 test "the ox's pupils move before he turns" {
@@ -51,7 +48,7 @@ test "the ox's pupils move before he turns" {
 
 test "a button shows its trick wearing out, and coming back after a rest" {
   tab = start_race()
-  for left in ["75%", "50%", "25%"] {
+  for left in [75, 50, 25] {
     expect not tab.is_visible("rest it")
     tab.press("down")
     wait(200ms)
@@ -59,9 +56,9 @@ test "a button shows its trick wearing out, and coming back after a rest" {
   }
 
   wait(1s)
-  expect tab.is_visible("rest it") and freshness(tab, "horns") == "25%"
+  expect tab.is_visible("rest it") and freshness(tab, "horns") == 25
   wait(8s)
-  expect not tab.is_visible("rest it") and freshness(tab, "horns") == "100%"
+  expect not tab.is_visible("rest it") and freshness(tab, "horns") == 100
 }
 
 test "a key that's held down counts once" {
@@ -72,7 +69,7 @@ test "a key that's held down counts once" {
     tab.key_repeat("down")
   }
 
-  expect freshness(tab, "horns") == "75%"
+  expect freshness(tab, "horns") == 75
 }
 
 test "nothing that's pressed before the start is carried into the race" {
@@ -89,4 +86,50 @@ test "the leap can't be wasted in the middle of the river" {
   tab.press("space")
   wait(300ms)
   expect tab.is_disabled("Leap") and tab.count(css(".rat.is-perched")) == 1
+}
+
+test "the ox says so when he ignores a trick" {
+  tab = start_race()
+  for _ in 0..4 {
+    expect not tab.is_visible("Hmph.")
+    tab.press("down")
+    wait(200ms)
+  }
+
+  expect tab.is_visible("Hmph.") and tab.is_visible("He's tired of that trick. Give it a rest.")
+}
+
+test "the urge that's marked has the longest bar, and is the one in his thought" {
+  tab = start_race()
+  var marked = Set<Text>()
+  for step in 0..40 {
+    if step % 16 == 0 { tab.press("up") }
+    wait(500ms)
+    marked.add(tab.texts(css(".strongest .name"))[0])
+
+    // The bars are drawn a tick after he chose, in which two can each have moved by a point.
+    for row in 1..=4 {
+      expect gauge(tab, ".opinions li:nth-child({row})") <= gauge(tab, ".strongest") + 2
+    }
+
+    for urge in ["reeds", "eddy", "dash"] {
+      expect tab.count(css(".thought.urge-{urge}")) == tab.count(css(".strongest.urge-{urge}"))
+    }
+  }
+
+  expect marked.has("Dash") and marked.has("Get across") and marked.has("Eat reeds")
+}
+
+test "a wave sweeps off a rat who ignores the warning, and spares one who heeds it" {
+  heeds = each(false, true)
+  warning = "Wave! Keep to the horns until it has passed."
+  tab = start_race()
+  tab.press("up")
+  wait_until(() => tab.is_visible(warning))
+  if heeds { tab.press("down") }
+  wait_until(() => not tab.is_visible(warning))
+  tab.press("up")
+  wait(1s)
+  expect tab.is_visible("Swept off! Hang on to his tail…") == not heeds
+  expect tab.count(css(".rat.is-clinging")) == if heeds { 0 } else { 1 }
 }

@@ -1,5 +1,5 @@
 // Helpers for page tests, which start a race and read the drawing back.
-import test_tabs { BrowserTab, css, open_tab }
+import test_tabs { BrowserTab, css, open_tab, wait }
 import ./rules/point { Point }
 
 pub fn start_race() -> BrowserTab {
@@ -7,6 +7,16 @@ pub fn start_race() -> BrowserTab {
   tab.set_frame_rate(20)
   tab.click("Start the race")
   tab
+}
+
+// This looks five times a second, which is far cheaper than `becomes_true` over a whole race.
+pub fn wait_until(condition: fn() -> Bool) {
+  for _ in 0..600 {
+    if condition() { return }
+    wait(200ms)
+  }
+
+  panic("it didn't happen within two minutes")
 }
 
 // The numbers in one part of an element's transform, such as its "translate(3 4)".
@@ -22,3 +32,14 @@ pub fn position(tab: BrowserTab, selector: Str) -> Point {
 }
 
 pub fn rotation(tab: BrowserTab, selector: Str) -> F64 { numbers_in(tab, selector, "rotate")[0] }
+
+// The percentage that's an element's only style, as in "width: 75%".
+pub fn percent(tab: BrowserTab, selector: Str) -> F64 {
+  style = tab.attribute(css(selector), "style") else panic("it has no style")
+  value = style.cut(':').1 else panic("its style is empty")
+  value.cut('%').0.trim().to_float() else panic("that's no percentage")
+}
+
+pub fn gauge(tab: BrowserTab, selector: Str) -> Int {
+  percent(tab, "{selector} .gauge > span").to_int() else panic("that's no whole number")
+}

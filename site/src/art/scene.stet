@@ -10,6 +10,7 @@ import ./ox_figure
 import ./rat_figure { RatFigure }
 import ./svg { move_to }
 import ./swimmers { Swimmer }
+import ./thoughts { Thought }
 import ./water
 
 // The view box is the least that's shown. A wider or taller window shows more river around it.
@@ -46,6 +47,9 @@ pub view Scene(race: Race, news: Event?, on.touch: Trick) {
       <g class="ox" transform={pose(race.ox)}>
         <ox_figure.HighParts gaze={race.ox.mind.gaze} is_chewing={race.ox.is_eating(race.river)}/>
       </g>
+      if not race.ox.is_ashore() {
+        <Thinking ox={race.ox} is_unimpressed={news is some(:ignored(_))}/>
+      }
       <RatFigure
         rat={race.rat}
         at={race.rat.position(race.ox)}
@@ -61,6 +65,17 @@ pub view Scene(race: Race, news: Event?, on.touch: Trick) {
       }
     </g>
   </svg>
+}
+
+// Getting across is his usual thought, and isn't worth a bubble.
+view Thinking(ox: Ox, is_unimpressed: Bool) {
+  if is_unimpressed or ox.mind.gaze.urge != :shore {
+    <Thought
+      at={ox.point_on_body(Point { x: 185.0, y: -95.0 })}
+      wish={ox.mind.gaze}
+      is_unimpressed={is_unimpressed}
+    />
+  }
 }
 
 // He swims down the screen, so a turn to the right is counterclockwise.

@@ -22,12 +22,11 @@ pub fn play(take race: Race, player: Player) -> Race {
 fn next_move(race: Race, player: Player) -> Trick? {
   :riding(rider) = race.rat else return none
   if player == :mashing { return :tail }
-  if race.is_wave_coming() or race.possible_leap() is not none {
+  if race.is_wave_near() or race.possible_leap() is not none {
     return if rider.path == :horns { none } else { :horns }
   }
 
-  is_wave_on_ox = race.river.waves.any(wave => -130.0 < wave.y - race.ox.at.y < 0.0)
-  if rider.errand is not none or is_wave_on_ox { return none }
+  if rider.errand is not none { return none }
   if way_to_swift_water(race) is some(ear) {
     return if race.ox.mind.gaze.urge == :veer or race.ox.is_tired_of(ear) { none } else { ear }
   }

@@ -3,7 +3,7 @@ import random
 import ./calendar { Arrivals }
 import ./ox { Ox }
 import ./rat { Leap, Rat }
-import ./rider { Rider }
+import ./rider { Rider, spot }
 import ./rivals { Rival, line_up }
 import ./river { Crossing, River, shore_y }
 import ./tricks { Trick }
@@ -68,9 +68,10 @@ pub fn Race.leap(edit self) -> Bool {
   true
 }
 
-pub fn Race.is_wave_coming(self) -> Bool {
-  rat_y = @rat.position(@ox).y
-  @rat is :riding(_) and @river.waves.any(wave => rat_y < wave.y < @ox.at.y + wave_warning_at)
+// This lasts until the wave has cleared the tail, or a rat who ran back at once would catch it up.
+pub fn Race.is_wave_near(self) -> Bool {
+  cleared_at = spot(:tail).y - crest_half_width
+  @river.waves.any(wave => cleared_at < wave.y - @ox.at.y < wave_warning_at)
 }
 
 // Lets one tick pass, and returns what happened in it.

@@ -66,7 +66,7 @@ test "no wave strikes without a second's warning" {
   var race = Race(:night, each(0..5)), warned_ms = 0, sweeps = 0
   race.send_rat(:tail)
   while not race.ox.is_ashore() {
-    warned_ms = if race.is_wave_coming() { warned_ms + tick_ms } else { 0 }
+    warned_ms = if race.is_wave_near() { warned_ms + tick_ms } else { 0 }
     if race.tick().has(:swept) {
       expect warned_ms >= 1_000
       sweeps += 1
