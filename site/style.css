@@ -9,6 +9,7 @@
   --red: #c8372d;
   --gold: #f5bd42;
   --jade: #1f7d6d;
+  --margin: 1rem;
   --radius: 12px;
   --font-heading: "Iowan Old Style", "Palatino Linotype", Palatino, Georgia, serif;
 }
@@ -16,6 +17,9 @@
 .at-dawn { --water: #4fb3a9; --deep: #23807f; --foam: #effcf3; --sand: #f3dca4; --sky: #ffe3b8; }
 .at-dusk { --water: #5b7fb4; --deep: #38508c; --foam: #ffeadb; --sand: #efc08e; --sky: #ff8d68; }
 .at-night { --water: #1f4168; --deep: #0d2142; --foam: #d3eaff; --sand: #a79c9a; --sky: #5a48a8; }
+
+h1, h2 { font-family: var(--font-heading); }
+kbd kbd { border: none; border-radius: 0.25rem; font-weight: 700; color: var(--paper); background: var(--ink); }
 
 .game {
   position: fixed;
@@ -40,7 +44,7 @@
 
 .dashboard {
   position: absolute;
-  inset: auto 1rem 1rem;
+  inset: auto var(--margin) var(--margin);
   display: flex;
   align-items: end;
   justify-content: space-between;

@@ -6,6 +6,7 @@ import ./hints { hint_for }
 import ./keys
 import ./panels/opinions { Opinions }
 import ./panels/pad { Pad }
+import ./panels/standings { Standings }
 
 var listener = shortcuts.Listener()
 
@@ -27,6 +28,7 @@ view Page() {
     if game.phase == :waiting {
       <button class="primary" autofocus on.click={game.start()}>"Start the race"</button>
     } else {
+      <Standings race={game.race}/>
       <Dashboard/>
     }
   </main>

@@ -9,6 +9,10 @@
 .is-cheering .body { animation: cheer 260ms ease-out infinite alternate; }
 .is-flying .hand, .is-cheering .hand { translate: 10px -12px; }
 
+.landing { fill: none; stroke: var(--foam); stroke-width: 6; }
+.landing path { stroke-dasharray: 0 16; }
+.landing.dry { fill: var(--gold); stroke: var(--red); }
+
 @keyframes scurry { to { scale: 1.12 0.85; } }
 @keyframes heave { from { rotate: -14deg; } to { rotate: 14deg; } }
 @keyframes cheer { to { translate: 0 -20px; } }

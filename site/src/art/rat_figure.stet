@@ -1,7 +1,7 @@
 // The rat, drawn standing on his position.
 import math { pi }
 import ../rules/point { Point }
-import ../rules/rat { Rat }
+import ../rules/rat { Leap, Rat }
 import ./faces { Face, coat }
 import ./svg { BothSides, move_to }
 
@@ -49,5 +49,14 @@ view Upright() {
     </BothSides>
     <path fill="#f5bd42" d="M-16-38H16L14-28Q0-20-14-28L-32-22L-30-36z"/>
     <g transform="translate(0 -52) scale(0.64)"><Face animal={:rat}/></g>
+  </g>
+}
+
+// Where a leap would end if he made it now.
+pub view LandingRing(leap: Leap) {
+  <g class="landing" class.dry={leap.reaches_shore()} transform={move_to(leap.to)}>
+    <path d="M0 {min(leap.from.y - leap.to.y + 115.0, -24.0)}V-24"/>
+    <ellipse rx="42" ry="20"/>
+    <circle r="3"/>
   </g>
 }

@@ -7,7 +7,7 @@ import ../rules/river { shore_y }
 import ../rules/tricks { Trick }
 import ./banks
 import ./ox_figure
-import ./rat_figure { RatFigure }
+import ./rat_figure { LandingRing, RatFigure }
 import ./svg { move_to }
 import ./swimmers { Swimmer }
 import ./thoughts { Thought }
@@ -50,6 +50,7 @@ pub view Scene(race: Race, news: Event?, on.touch: Trick) {
       if not race.ox.is_ashore() {
         <Thinking ox={race.ox} is_unimpressed={news is some(:ignored(_))}/>
       }
+      if race.possible_leap() is some(leap) { <LandingRing leap={leap}/> }
       <RatFigure
         rat={race.rat}
         at={race.rat.position(race.ox)}

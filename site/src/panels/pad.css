@@ -2,7 +2,7 @@
   display: grid;
   grid-template: ". tail leap" 1fr "left horns right" 1fr / 1fr 1fr 1fr;
   gap: 0.5rem;
-  width: 20rem;
+  width: 21rem;
 }
 
 .for-tail { grid-area: tail; }

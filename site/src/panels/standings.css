@@ -1,0 +1,35 @@
+.standings {
+  position: absolute;
+  inset: var(--margin) auto 42% var(--margin);
+  display: flex;
+  flex-direction: column;
+  gap: 1.6rem;
+  pointer-events: none;
+}
+
+p { display: grid; min-width: 4.6rem; margin: 0; padding: 0.3rem 0.5rem; text-align: center; }
+.place { font: 700 1.9rem/1.1 var(--font-heading); color: var(--red); }
+.clock { font-variant-numeric: tabular-nums; }
+
+.course {
+  position: relative;
+  flex: 1;
+  width: 0.5rem;
+  margin-left: calc(var(--margin) + 1rem);
+  border-radius: 1rem;
+  background: rgb(255 255 255 / 0.45);
+}
+
+/* This is the far shore. */
+.course::before {
+  content: "";
+  position: absolute;
+  inset: 100% -1.2rem -0.6rem;
+  border: 2px solid var(--ink);
+  border-radius: 1rem;
+  background: var(--gold);
+}
+
+.marker { position: absolute; left: -0.4rem; translate: -50% -70%; --portrait-size: 1.7rem; }
+.marker:nth-child(odd) { left: 0.9rem; }
+.marker.of-rat { left: -0.3rem; border: 2px solid var(--ink); border-radius: 50%; background: var(--gold); }

@@ -1,0 +1,27 @@
+// The rat's place and time, and a small map of how far everyone has come.
+import ../art/faces { Portrait }
+import ../rules/race { Race }
+import ../rules/zodiac { Animal }
+import ../words { ordinal, seconds }
+
+pub view Standings(race: Race) {
+  live place = race.standings().find(:rat) else panic("the rat is always in the race")
+  live time_ms = race.arrivals.list.get(@place)?.at_ms else race.clock_ms
+
+  <section class="standings" aria-label="Standings">
+    <p class="paper">
+      <strong class="place">{ordinal(@place)}</strong>
+      <span class="clock">{seconds(@time_ms)}</span>
+    </p>
+    <div class="course">
+      for animal in Animal.all.reversed() {
+        <div
+          class="marker of-{animal.name}"
+          style.top="{(race.progress(animal) * 100.0).round_to(1)}%"
+        >
+          <Portrait animal={animal}/>
+        </div>
+      }
+    </div>
+  </section>
+}
