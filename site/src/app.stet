@@ -6,6 +6,7 @@ import ./hints { hint_for }
 import ./keys
 import ./panels/opinions { Opinions }
 import ./panels/pad { Pad }
+import ./panels/results { Results }
 import ./panels/standings { Standings }
 
 var listener = shortcuts.Listener()
@@ -27,6 +28,10 @@ view Page() {
     <Scene race={game.race} news={game.news} on.touch={game.send_rat(value)}/>
     if game.phase == :waiting {
       <button class="primary" autofocus on.click={game.start()}>"Start the race"</button>
+    } else if game.phase == :finished and game.calendar is some(calendar) {
+      <Results calendar={calendar}>
+        <button class="primary" on.click={game.race_again()}>"Race again"</button>
+      </Results>
     } else {
       <Standings race={game.race}/>
       <Dashboard/>

@@ -51,3 +51,53 @@ test "a leap that's too soon ends in the water" {
   expect tab.is_visible("Too soon! He'll have to paddle.")
   expect position(tab, ".rat.is-paddling").y < position(tab, ".far-bank").y
 }
+
+fn expect_wheel_to_show(tab: BrowserTab, names: [Text]) {
+  expect tab.count(css(".wheel .seat")) == 12
+  expect tab.count(css(".winner .of-{names[0].lower_ascii()}")) == 1
+  for place, name in names {
+    year = ".year.is-{name.lower_ascii()}"
+    expect tab.count(css("{year} .face.of-{name.lower_ascii()}")) == 1
+    expect tab.texts(css("{year} text")) == ["{2020 + place}", "{place + 1}"]
+    seat = position(tab, "{year} .seat")
+    expect seat.x.atan2(-seat.y).to_degrees().round().floor_mod(360.0) == F64(place * 30)
+  }
+}
+
+fn expect_birth_years_to_follow(tab: BrowserTab, names: [Text]) {
+  // 1997 was a Year of the Ox, which came second.
+  tab.type("Born in", "1997")
+  expect tab.is_visible("You were an Ox. Now you're a {names[1]}!")
+  for mistake in ["199", "", "-997", "year"] {
+    tab.type("Born in", mistake)
+    expect tab.is_visible("Type a year to see your new sign.")
+  }
+}
+
+test "the calendar has all twelve in the order they were seen to land, and then a new race starts" {
+  set_time_limit(240s)
+  tab = near_the_shore()
+  wait_until(() => tab.is_visible("Race again"))
+  tab.press("space")
+
+  names = tab.texts(css(".results li strong"))
+  expect names.sorted().join(" ")
+    == "Dog Dragon Goat Horse Monkey Ox Pig Rabbit Rat Rooster Snake Tiger"
+  times = tab.texts(css(".results .time"))
+  expect times == times.sorted()
+  for place, name in names {
+    if name == "Rat" {
+      expect tab.texts(css("h1")) == ["The Rat comes {ordinal(place)}"]
+    } else if name != "Ox" {
+      expect tab.texts(css(".rival.is-{name.lower_ascii()} text")) == ["{place + 1}"]
+    }
+  }
+
+  expect_wheel_to_show(tab, names)
+  expect_birth_years_to_follow(tab, names)
+
+  tab.click("Race again")
+  wait(1s)
+  expect tab.count(css(".results")) == 0 and tab.count(css(".rival text")) == 0
+  expect 80.0 < position(tab, ".rat.is-perched").y < 120.0
+}

@@ -4,10 +4,12 @@ import ./rules/river { Crossing }
 import ./rules/tricks { Trick }
 import ./rules/units { tick_ms }
 
-pub type Phase = waiting | racing
+pub type Phase = waiting | racing | finished
 
 pub var phase = Phase.waiting
 pub var race = new_race(:dawn)
+
+pub live calendar = @race.arrivals.calendar()
 
 // The last thing that happened to the rat, and when.
 var latest: (Event, Int)? = none
@@ -23,6 +25,12 @@ fn new_race(crossing: Crossing) -> Race { Race(crossing, Random.below(1_000_000_
 
 pub fn start() { @phase = :racing }
 
+pub fn race_again() {
+  @race = new_race(@race.crossing)
+  @latest = none
+  start()
+}
+
 pub fn send_rat(trick: Trick) {
   if @phase == :racing { @race.send_rat(trick) }
 }
@@ -37,19 +45,29 @@ fn tick() {
   }
 }
 
+// Once the rat has had a moment to cheer, the stragglers are hurried along.
+fn speedup() -> F64 {
+  has_cheered =
+    @race.arrivals.list.any(it => it.animal == :rat and @race.clock_ms - it.at_ms > 1_500)
+  if has_cheered { 8.0 } else { 1.0 }
+}
+
 task run_race {
   run while @phase == :racing
 
   var last_frame = await Window.next_frame(), owed_ms = 0.0
-  loop {
+  while @calendar is none {
     now = await Window.next_frame()
 
     // A long gap between frames counts as a short one, so that a stall can't lose the race.
-    owed_ms += min(now - last_frame, 100.0)
+    owed_ms += min(now - last_frame, 100.0) * speedup()
     last_frame = now
     while owed_ms >= F64(tick_ms) {
       owed_ms -= F64(tick_ms)
       tick()
     }
   }
+
+  await sleep(1s)
+  @phase = :finished
 }
