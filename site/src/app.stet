@@ -8,6 +8,7 @@ import ./panels/opinions { Opinions }
 import ./panels/pad { Pad }
 import ./panels/results { Results }
 import ./panels/standings { Standings }
+import ./panels/welcome { Welcome }
 
 var listener = shortcuts.Listener()
 
@@ -27,10 +28,11 @@ view Page() {
   <main class="game light at-{game.race.crossing.name}" on.keydown={press(event)}>
     <Scene race={game.race} news={game.news} on.touch={game.send_rat(value)}/>
     if game.phase == :waiting {
-      <button class="primary" autofocus on.click={game.start()}>"Start the race"</button>
+      <Welcome/>
     } else if game.phase == :finished and game.calendar is some(calendar) {
       <Results calendar={calendar}>
         <button class="primary" on.click={game.race_again()}>"Race again"</button>
+        <button on.click={game.line_up(game.race.crossing)}>"Choose a crossing"</button>
       </Results>
     } else {
       <Standings race={game.race}/>

@@ -1,4 +1,4 @@
-import test_tabs { BrowserTab, css, wait }
+import test_tabs { BrowserTab, css, open_tab, wait }
 import ./reading { percent, position, start_race, wait_until }
 import ./rules/zodiac { Animal }
 import ./words { ordinal }
@@ -100,4 +100,21 @@ test "the calendar has all twelve in the order they were seen to land, and then 
   wait(1s)
   expect tab.count(css(".results")) == 0 and tab.count(css(".rival text")) == 0
   expect 80.0 < position(tab, ".rat.is-perched").y < 120.0
+}
+
+test "a result is kept as the best for its own crossing, even after a reload" {
+  set_time_limit(240s)
+  tab = open_tab("/")
+  tab.set_frame_rate(10)
+  tab.click(css(".choice.at-night"))
+  expect tab.texts(css("main.at-night [aria-pressed=true] strong")) == ["Night"]
+  tab.click("Start the race")
+  wait(60s)
+  wait_until(() => tab.is_visible("Race again"))
+  best = "Best: 12th in {tab.texts(css(".yours .time"))[0]}"
+  expected = ["Few waves, sleepy rivals", "Choppy, and a real race", best]
+  tab.click("Choose a crossing")
+  expect tab.texts(css(".choice small")) == expected
+  tab.reload()
+  expect tab.texts(css(".choice small")) == expected
 }

@@ -1,5 +1,7 @@
 // The state of the game, and the loop that moves it on.
+import storage
 import ./rules/race { Event, Race }
+import ./rules/records { Finish, Records, rats_finish }
 import ./rules/river { Crossing }
 import ./rules/tricks { Trick }
 import ./rules/units { tick_ms }
@@ -10,6 +12,10 @@ pub var phase = Phase.waiting
 pub var race = new_race(:dawn)
 
 pub live calendar = @race.arrivals.calendar()
+
+live saved = storage.slot("records", Records {})
+
+pub fn best(crossing: Crossing) -> Finish? { @saved.value.best(crossing) }
 
 // The last thing that happened to the rat, and when.
 var latest: (Event, Int)? = none
@@ -25,9 +31,14 @@ fn new_race(crossing: Crossing) -> Race { Race(crossing, Random.below(1_000_000_
 
 pub fn start() { @phase = :racing }
 
-pub fn race_again() {
-  @race = new_race(@race.crossing)
+pub fn line_up(crossing: Crossing) {
+  @race = new_race(crossing)
   @latest = none
+  @phase = :waiting
+}
+
+pub fn race_again() {
+  line_up(@race.crossing)
   start()
 }
 
@@ -43,6 +54,11 @@ fn tick() {
   for event in @race.tick() {
     if event is not :landed(_) { @latest = (event, @race.clock_ms) }
   }
+}
+
+fn save_result() {
+  (crossing, finish) = (@race.crossing, rats_finish(@calendar else return))
+  @saved.change(it => it.enter(crossing, finish))
 }
 
 // Once the rat has had a moment to cheer, the stragglers are hurried along.
@@ -68,6 +84,7 @@ task run_race {
     }
   }
 
+  save_result()
   await sleep(1s)
   @phase = :finished
 }

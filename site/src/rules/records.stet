@@ -1,0 +1,32 @@
+// The player's best result on each crossing.
+import json { Json }
+import ./calendar { Calendar }
+import ./river { Crossing }
+
+// This counts from 0.
+type Place = Int where 0 <= it < 12
+
+pub data Finish { place: Place, ms: Int }
+pub Finish is Json
+
+pub fn rats_finish(calendar: Calendar) -> Finish {
+  place = calendar.place_of(:rat)
+  Finish { place, ms: calendar.places[place].at_ms }
+}
+
+// The keys are the crossings' names.
+pub data Records { bests: Map<Text, Finish> = Map() }
+pub Records is Json
+
+pub fn Records.best(self, crossing: Crossing) -> Finish? { @bests.get(crossing.name) }
+
+// A better place always wins, and the time decides between equal places.
+pub fn Records.enter(edit self, crossing: Crossing, finish: Finish) {
+  claim @best(crossing) is some(best) and best.place <= finish.place
+  claim if old @best(crossing) is some(before) {
+    @best(crossing) is some(best) and best.place <= before.place
+  }
+
+  if @best(crossing) is some(held) and (held.place, held.ms) <= (finish.place, finish.ms) { return }
+  @bests[crossing.name] = finish
+}
