@@ -70,3 +70,6 @@ kbd kbd { border: none; border-radius: 0.25rem; font-weight: 700; color: var(--p
   background: rgb(30 20 18 / 0.8);
 }
 .hint .urgent { background: var(--red); outline: 3px solid var(--gold); }
+
+.corner { position: absolute; inset: var(--margin) var(--margin) auto auto; display: flex; gap: 0.5rem; }
+.paused .scene * { animation-play-state: paused !important; }

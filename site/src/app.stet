@@ -1,4 +1,5 @@
 // Rat on the Ox: a race across the zodiac river.
+import icons { Icon }
 import widgets/shortcuts
 import ./art/scene { Scene }
 import ./game
@@ -6,6 +7,7 @@ import ./hints { hint_for }
 import ./keys
 import ./panels/opinions { Opinions }
 import ./panels/pad { Pad }
+import ./panels/pause { Paused }
 import ./panels/results { Results }
 import ./panels/standings { Standings }
 import ./panels/welcome { Welcome }
@@ -21,11 +23,16 @@ fn press(event: KeyEvent) {
   match order {
     :send(trick) => game.send_rat(trick)
     :leap => game.leap()
+    :pause => game.pause()
   }
 }
 
 view Page() {
-  <main class="game light at-{game.race.crossing.name}" on.keydown={press(event)}>
+  <main
+    class="game light at-{game.race.crossing.name}"
+    class.paused={game.phase == :paused}
+    on.keydown={press(event)}
+  >
     <Scene race={game.race} news={game.news} on.touch={game.send_rat(value)}/>
     if game.phase == :waiting {
       <Welcome/>
@@ -38,7 +45,19 @@ view Page() {
       <Standings race={game.race}/>
       <Dashboard/>
     }
+    <Corner/>
+    if game.phase == :paused { <Paused/> }
   </main>
+}
+
+view Corner() {
+  <div class="corner">
+    if game.phase is :racing | :paused {
+      <button class="paper icon" aria-label="Pause" on.click={game.pause()}>
+        <Icon name={icons.pause}/>
+      </button>
+    }
+  </div>
 }
 
 view Dashboard() {

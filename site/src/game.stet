@@ -6,7 +6,7 @@ import ./rules/river { Crossing }
 import ./rules/tricks { Trick }
 import ./rules/units { tick_ms }
 
-pub type Phase = waiting | racing | finished
+pub type Phase = waiting | racing | paused | finished
 
 pub var phase = Phase.waiting
 pub var race = new_race(:dawn)
@@ -30,6 +30,17 @@ pub live news: Event? = if @latest is some((event, at_ms)) and @race.clock_ms - 
 fn new_race(crossing: Crossing) -> Race { Race(crossing, Random.below(1_000_000_000)) }
 
 pub fn start() { @phase = :racing }
+
+pub fn pause() {
+  if @phase == :racing { @phase = :paused }
+}
+
+task pause_when_away {
+  loop {
+    await Window.wait_for(["blur", "visibilitychange"])
+    pause()
+  }
+}
 
 pub fn line_up(crossing: Crossing) {
   @race = new_race(crossing)

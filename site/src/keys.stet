@@ -11,10 +11,15 @@ pub table control_for(trick: Trick) -> Control {
   :tail      => Control { label: "Tail", effect: "dash", arrow: "up", letter: "w" }
 }
 
-pub type Order = send(Trick) | leap
+pub type Order = send(Trick) | leap | pause
 
 pub fn racing_commands() -> List<Command<Order>> {
-  var commands: List<Command<Order>> = [Command { id: Order.leap, label: "Leap", keys: "space" }]
+  var commands: List<Command<Order>> = [
+    Command { id: Order.leap, label: "Leap", keys: "space" },
+    Command { id: Order.pause, label: "Pause", keys: "escape" },
+    Command { id: Order.pause, label: "Pause", keys: "p" },
+  ]
+
   for trick in Trick.all {
     control = control_for(trick)
     for keys in [control.arrow, control.letter] {
