@@ -25,6 +25,7 @@ kbd kbd { border: none; border-radius: 0.25rem; font-weight: 700; color: var(--p
   position: fixed;
   inset: 0;
   display: grid;
+  grid-template: minmax(0, 1fr) / minmax(0, 1fr);
   overflow: hidden;
   color: var(--ink);
   background: linear-gradient(color-mix(in srgb, var(--sky) 32%, var(--water)), var(--water) 65%);
@@ -73,3 +74,30 @@ kbd kbd { border: none; border-radius: 0.25rem; font-weight: 700; color: var(--p
 
 .corner { position: absolute; inset: var(--margin) var(--margin) auto auto; display: flex; gap: 0.5rem; }
 .paused .scene * { animation-play-state: paused !important; }
+
+/* In a narrow window, the hint goes above the panels. */
+@media (max-width: 980px) {
+  .hint { position: absolute; inset: auto 0 calc(100% + 0.6rem); }
+  .hint p { font-size: 1rem; }
+}
+
+/* On a phone, the panels get a strip of their own, so that they don't hide the river ahead. */
+@media (max-width: 660px) and (orientation: portrait) {
+  :root { --margin: 0.5rem; }
+  .game { grid-template-rows: minmax(0, 1fr) 9.5rem; }
+  .dashboard { flex-direction: column; align-items: stretch; gap: 0.5rem; --panel-width: auto; }
+}
+
+/* A phone on its side has room for the hint only along the top. */
+@media (max-height: 500px) and (orientation: landscape) {
+  :root { --margin: 0.5rem; font-size: 75%; }
+  .hint { position: fixed; inset: var(--margin) 6rem auto; }
+}
+
+@media (pointer: coarse) {
+  kbd.shortcut { display: none; }
+}
+
+@media (prefers-reduced-motion: reduce) {
+  svg * { animation: none !important; }
+}

@@ -1,4 +1,4 @@
-.opinions { width: 17rem; padding: 0.5rem; }
+.opinions { width: var(--panel-width, 17rem); padding: 0.5rem; }
 h2 { margin: 0 0.4rem 0.25rem; font-size: 1.1rem; }
 ul { display: grid; margin: 0; padding: 0; list-style: none; }
 
@@ -19,4 +19,11 @@ li {
   background: var(--urge-color);
   --gauge-color: white;
   --paper-shade: rgb(0 0 0 / 0.25);
+}
+
+@media (max-width: 660px) and (orientation: portrait) {
+  .opinions { padding: 0.2rem; font-size: 0.78rem; }
+  h2 { display: none; }
+  ul { grid-template-columns: repeat(4, minmax(0, 1fr)); }
+  li { grid-template-columns: minmax(0, 1fr); padding: 0 0.3rem 0.3rem; text-align: center; }
 }

@@ -2,7 +2,7 @@
   display: grid;
   grid-template: ". tail leap" 1fr "left horns right" 1fr / 1fr 1fr 1fr;
   gap: 0.5rem;
-  width: 21rem;
+  width: var(--panel-width, 21rem);
 }
 
 .for-tail { grid-area: tail; }
