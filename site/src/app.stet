@@ -11,6 +11,7 @@ import ./panels/pause { Paused }
 import ./panels/results { Results }
 import ./panels/standings { Standings }
 import ./panels/welcome { Welcome }
+import ./sound
 
 var listener = shortcuts.Listener()
 
@@ -55,6 +56,15 @@ view Corner() {
     if game.phase is :racing | :paused {
       <button class="paper icon" aria-label="Pause" on.click={game.pause()}>
         <Icon name={icons.pause}/>
+      </button>
+    }
+    if game.phase != :finished {
+      <button
+        class="paper icon"
+        aria-label={if sound.is_on { "Mute" } else { "Unmute" }}
+        on.click={sound.toggle()}
+      >
+        <Icon name={if sound.is_on { icons.volume_2 } else { icons.volume_x }}/>
       </button>
     }
   </div>

@@ -133,3 +133,11 @@ test "a wave sweeps off a rat who ignores the warning, and spares one who heeds 
   expect tab.is_visible("Swept off! Hang on to his tail…") == not heeds
   expect tab.count(css(".rat.is-clinging")) == if heeds { 0 } else { 1 }
 }
+
+test "the sound stays off after a reload" {
+  tab = open_tab("/")
+  tab.click("Mute")
+  tab.reload()
+  tab.click("Unmute")
+  expect tab.is_visible("Mute")
+}

@@ -5,6 +5,7 @@ import ./rules/records { Finish, Records, rats_finish }
 import ./rules/river { Crossing }
 import ./rules/tricks { Trick }
 import ./rules/units { tick_ms }
+import ./sound
 
 pub type Phase = waiting | racing | paused | finished
 
@@ -29,7 +30,10 @@ pub live news: Event? = if @latest is some((event, at_ms)) and @race.clock_ms - 
 
 fn new_race(crossing: Crossing) -> Race { Race(crossing, Random.below(1_000_000_000)) }
 
-pub fn start() { @phase = :racing }
+pub fn start() {
+  @phase = :racing
+  sound.play(:start)
+}
 
 pub fn pause() {
   if @phase == :racing { @phase = :paused }
@@ -58,13 +62,17 @@ pub fn send_rat(trick: Trick) {
 }
 
 pub fn leap() {
-  if @phase == :racing { _ = @race.leap() }
+  if @phase == :racing and @race.leap() { sound.play(:leap) }
 }
 
 fn tick() {
+  was_wave_near = @race.is_wave_near()
   for event in @race.tick() {
+    sound.play(sound.tune_for(event))
     if event is not :landed(_) { @latest = (event, @race.clock_ms) }
   }
+
+  if @race.is_wave_near() and not was_wave_near { sound.play(:warning) }
 }
 
 fn save_result() {
