@@ -1,10 +1,10 @@
 import test_tabs { BrowserTab, css, open_tab, wait }
-import ./reading { gauge, position, rotation, start_race, wait_until }
+import ./reading { gauge, open_muted, position, rotation, start_race, wait_until }
 
 with test_tabs
 
 test "the ox waits for the start, and then swims by himself" {
-  tab = open_tab("/")
+  tab = open_muted()
   wait(1s)
   expect position(tab, ".ox").y == 0.0
   tab.click("Start the race")
@@ -73,7 +73,7 @@ test "a key that's held down counts once" {
 }
 
 test "nothing that's pressed before the start is carried into the race" {
-  tab = open_tab("/")
+  tab = open_muted()
   tab.press("up")
   tab.click(css(".spot.at-left_ear"))
   tab.click("Start the race")
@@ -100,6 +100,7 @@ test "the ox says so when he ignores a trick" {
 }
 
 test "the urge that's marked has the longest bar, and is the one in his thought" {
+  set_time_limit(120s)
   tab = start_race()
   var marked = Set<Text>()
   for step in 0..40 {
@@ -121,6 +122,7 @@ test "the urge that's marked has the longest bar, and is the one in his thought"
 }
 
 test "a wave sweeps off a rat who ignores the warning, and spares one who heeds it" {
+  set_time_limit(120s)
   heeds = each(false, true)
   warning = "Wave! Keep to the horns until it has passed."
   tab = start_race()
@@ -140,4 +142,13 @@ test "the sound stays off after a reload" {
   tab.reload()
   tab.click("Unmute")
   expect tab.is_visible("Mute")
+}
+
+test "the race goes on as usual with the sound on" {
+  set_time_limit(120s)
+  tab = start_race()
+  tab.click("Unmute")
+  tab.press("up")
+  wait(1s)
+  expect freshness(tab, "tail") == 75 and tab.texts(css(".strongest .name")) == ["Dash"]
 }

@@ -1,5 +1,5 @@
-import test_tabs { BrowserTab, css, open_tab, wait }
-import ./reading { percent, position, start_race, wait_until }
+import test_tabs { BrowserTab, css, wait }
+import ./reading { open_muted, percent, position, start_race, wait_until }
 import ./rules/zodiac { Animal }
 import ./words { ordinal }
 
@@ -104,7 +104,7 @@ test "the calendar has all twelve in the order they were seen to land, and then 
 
 test "a result is kept as the best for its own crossing, even after a reload" {
   set_time_limit(240s)
-  tab = open_tab("/")
+  tab = open_muted()
   tab.set_frame_rate(10)
   tab.click(css(".choice.at-night"))
   expect tab.texts(css("main.at-night [aria-pressed=true] strong")) == ["Night"]

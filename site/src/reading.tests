@@ -2,9 +2,16 @@
 import test_tabs { BrowserTab, css, open_tab, wait }
 import ./rules/point { Point }
 
-pub fn start_race() -> BrowserTab {
+// Sound would move a test to Chromium, where a whole race takes a minute.
+pub fn open_muted() -> BrowserTab {
   tab = open_tab("/")
   tab.set_frame_rate(20)
+  tab.click("Mute")
+  tab
+}
+
+pub fn start_race() -> BrowserTab {
+  tab = open_muted()
   tab.click("Start the race")
   tab
 }
