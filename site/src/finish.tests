@@ -48,7 +48,7 @@ test "a leap that's too soon ends in the water" {
   tab = near_the_shore()
   tab.click("Leap")
   wait(1s)
-  expect tab.is_visible("Too soon! He'll have to paddle.")
+  expect tab.is_visible("Too soon! You'll have to paddle.")
   expect position(tab, ".rat.is-paddling").y < position(tab, ".far-bank").y
 }
 

@@ -7,11 +7,11 @@ pub table Hint | text: Str                                      | is_urgent: Boo
   wave         | "Wave! Keep to the horns until it has passed." | true
   swept        | "Swept off! Hang on to his tail…"              | false
   bored        | "He's tired of that trick. Give it a rest."    | false
-  eating       | "He has stopped for lunch. Try a fresh trick." | false
+  eating       | "He has stopped for lunch. A fresh tickle will shift him." | false
   eddy         | "The eddy is dragging him back."               | false
   aim          | "Get to the horns, and wait for the ring to reach the sand…" | false
   leap         | "Leap now!"                                    | true
-  short        | "Too soon! He'll have to paddle."              | false
+  short        | "Too soon! You'll have to paddle."             | false
 }
 
 pub fn hint_for(race: Race, news: Event?) -> Hint? {

@@ -65,3 +65,13 @@ test "swift water speeds him up, and an eddy that he's driven into slows him" {
   expect position_after(river_with(:swift, 0.0, 300.0), []).y > 740.0
   expect position_after(river_with(:eddy, 0.0, 260.0), [:tail]).y < 500.0
 }
+
+test "a fresh tickle takes him away from his lunch, however hungry he is" {
+  var ox = Ox { hungry_ms: each(0, 60_000) }
+  var river = river_with(:reeds, each(-200.0, 0.0, 60.0), 700.0)
+  while not ox.is_eating(river) { ox.swim(edit river) }
+  swim_for(edit ox, edit river, 600)
+  expect ox.feel(:tail)
+  swim_for(edit ox, edit river, 4_000)
+  expect river.features.size == 1 and ox.at.y > 900.0
+}
