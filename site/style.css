@@ -84,14 +84,14 @@ kbd kbd { border: none; border-radius: 0.25rem; font-weight: 700; color: var(--p
 /* On a phone, the panels get a strip of their own, so that they don't hide the river ahead. */
 @media (max-width: 660px) and (orientation: portrait) {
   :root { --margin: 0.5rem; }
-  .game { grid-template-rows: minmax(0, 1fr) 9.5rem; }
+  .game { grid-template-rows: minmax(0, 1fr) 13rem; }
   .dashboard { flex-direction: column; align-items: stretch; gap: 0.5rem; --panel-width: auto; }
 }
 
-/* A phone on its side has room for the hint only along the top. */
+/* A phone on its side has room for the hint only in a top corner. */
 @media (max-height: 500px) and (orientation: landscape) {
   :root { --margin: 0.5rem; font-size: 75%; }
-  .hint { position: fixed; inset: var(--margin) 6rem auto; }
+  .hint { position: fixed; inset: 3.5rem 0 auto 62%; }
 }
 
 @media (pointer: coarse) {

@@ -44,7 +44,7 @@ view Page() {
       </Results>
     } else {
       <Standings race={game.race}/>
-      <Dashboard/>
+      if not game.race.is_ashore(:rat) { <Dashboard/> }
     }
     <Corner/>
     if game.phase == :paused { <Paused/> }

@@ -6,6 +6,7 @@
 .is-running .body { animation: scurry 70ms infinite alternate; }
 .is-working .body { animation: heave 110ms ease-in-out infinite alternate; }
 .is-clinging .body, .is-paddling .body { animation: heave 220ms ease-in-out infinite alternate; }
+.is-cheering > * { translate: 0 52px; transition: translate 0.6s; }
 .is-cheering .body { animation: cheer 260ms ease-out infinite alternate; }
 .is-flying .hand, .is-cheering .hand { translate: 10px -12px; }
 

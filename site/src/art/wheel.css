@@ -10,5 +10,5 @@
 text { fill: var(--paper); font: 700 21px var(--font-heading); text-anchor: middle; }
 .rank { fill: var(--ink); }
 
-.entrance { scale: 0.92; animation: enter 0.4s cubic-bezier(0.3, 1.7, 0.6, 1) backwards; }
+.entrance { scale: 0.88; animation: enter 0.4s cubic-bezier(0.3, 1.7, 0.6, 1) backwards; }
 @keyframes enter { from { scale: 0; } }
