@@ -31,7 +31,7 @@ pub view RatFigure(rat: Rat, at: Point, is_working: Bool) {
       </g>
     } else {
       <ellipse class="shadow" rx="24" ry="8"/>
-      <g transform="translate(0 {-90.0 * @height}) scale({1.0 + 0.9 * @height})"><Upright/></g>
+      <g transform="translate(0 {-40.0 * @height}) scale({1.0 + 0.6 * @height})"><Upright/></g>
     }
   </g>
 }
