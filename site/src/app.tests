@@ -152,3 +152,26 @@ test "the race goes on as usual with the sound on" {
   wait(1s)
   expect freshness(tab, "tail") == 75 and tab.texts(css(".strongest .name")) == ["Dash"]
 }
+
+test "reeds and waves are drawn where they take effect" {
+  set_time_limit(120s)
+  tab = start_race()
+  wait_until(() => tab.count(css(".ox .chewing")) == 1)
+  mouth = position(tab, ".ox").toward(position(tab, ".spot.at-tail"), -0.4)
+  features = List.filled_by(tab.count(css(".feature")), i => ".feature:nth-of-type({i + 1})")
+  nearest = features.min_by(it => position(tab, it).distance_to(mouth)) else panic("none is drawn")
+  expect tab.count(css("{nearest}.is-reeds .stalk")) == 7
+  expect position(tab, nearest).distance_to(mouth) < 90.0
+
+  // A wave and the ox can pass each other by almost 90 between two looks.
+  tab.press("up")
+  wait_until(() => tab.count(css(".rat.is-clinging")) == 1)
+  expect (position(tab, ".wave").y - position(tab, ".spot.at-tail").y).abs() < 90.0
+}
+
+test "random clicks and reloads break nothing" {
+  set_time_limit(120s)
+  tab = open_muted()
+  tab.run_random_steps(40)
+  expect tab.count(css(".rat")) == 1
+}
