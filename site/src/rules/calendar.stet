@@ -26,6 +26,23 @@ pub fn Arrivals.has(self, animal: Animal) -> Bool {
   @list.any(arrival => arrival.animal == animal)
 }
 
+// It begins with all of `before`, and anyone after those arrived at `at_ms`.
+pub spec fn Arrivals.continues(self, before: Arrivals, at_ms: Int) -> Bool {
+  @list.size >= before.list.size and every i, arrival in @list {
+    if i < before.list.size { arrival == before.list[i] } else { arrival.at_ms == at_ms }
+  }
+}
+
+// Animals who arrived together are in the order of the old tale.
+pub spec fn Arrivals.keeps_the_tale_in_ties(self) -> Bool {
+  every later, second in @list {
+    every earlier in 0..later {
+      first = @list[earlier]
+      if first.at_ms == second.at_ms { Int(first.animal) < Int(second.animal) }
+    }
+  }
+}
+
 // The animal's place, counting from 0, if it's ashore.
 pub fn Arrivals.place_of(self, animal: Animal) -> Int? {
   @list.find_where(arrival => arrival.animal == animal)

@@ -29,6 +29,7 @@ pub type Race {
   pub readonly arrivals: Arrivals = Arrivals(),
 }
   claim every arrival in @arrivals.list { arrival.at_ms <= @clock_ms }
+  claim @arrivals.keeps_the_tale_in_ties()
 
 pub fn Race.new(crossing: Crossing, seed: Int) -> Race {
   var rng = random.new(seed)
@@ -82,14 +83,7 @@ pub fn Race.tick(edit self) -> List<Event> {
     @arrivals.has(animal) == ((old self).arrivals.has(animal) or @is_ashore(animal))
   }
 
-  claim @arrivals.list.size >= old @arrivals.list.size
-  claim every i, arrival in @arrivals.list {
-    if i < old @arrivals.list.size {
-      arrival == (old self).arrivals.list[i]
-    } else {
-      arrival.at_ms == @clock_ms
-    }
-  }
+  claim @clock_ms == old @clock_ms + 5 and @arrivals.continues(old @arrivals, @clock_ms)
 
   // There's no way back onto the ox, so there's no second leap.
   claim if old @rat is not :riding(_) { @rat is not :riding(_) }
@@ -100,7 +94,25 @@ pub fn Race.tick(edit self) -> List<Event> {
   if not @ox.is_ashore() { @ox.swim(edit @river) }
   for edit rival in @rivals { rival.swim(@clock_ms, @ox.at) }
   if @move_rat() is some(event) { events.push(event) }
-  for animal in Animal.all {
+  events + @record_arrivals()
+}
+
+fn Race.record_arrivals(edit self) -> List<Event> {
+  proved require every arrival in @arrivals.list { arrival.at_ms < @clock_ms }
+  claim every animal: Animal {
+    @arrivals.has(animal) == ((old self).arrivals.has(animal) or @is_ashore(animal))
+  }
+
+  claim @arrivals.continues(old @arrivals, @clock_ms)
+
+  var events = List<Event>()
+  for checked, animal in Animal.all {
+    invariant identical(self, Race { ..old self, arrivals: @arrivals })
+    invariant every other: Animal {
+      is_found = Int(other) < checked and (old self).is_ashore(other)
+      @arrivals.has(other) == ((old self).arrivals.has(other) or is_found)
+    }
+
     if @is_ashore(animal) and not @arrivals.has(animal) {
       @arrivals.record(animal, @clock_ms)
       events.push(:landed(animal))

@@ -1,5 +1,6 @@
 import ./calendar { Calendar }
 import ./players { Player, play }
+import ./point { Point }
 import ./river { Wave }
 
 fn calendar_of(race: Race) -> Calendar { race.arrivals.calendar() else panic("it isn't over") }
@@ -32,6 +33,20 @@ test "the calendar agrees with a judge who watches the shoreline, whatever the p
 
   expect calendar_of(race).places.map(place => (place.animal, place.at_ms)) == seen
   expect race.standings() == seen.map(entry => entry.0)
+}
+
+test "animals who land in the same tick keep the order of the old tale" {
+  var race = on_open_water()
+  race.rivals.reverse()
+  for edit rival in race.rivals {
+    if rival.animal == :dog { rival.lands_at_ms = 695 }
+    if rival.animal is :pig | :snake | :tiger { rival.lands_at_ms = 700 }
+  }
+
+  race.rat = :leaping(Leap { from: Point {}, to: Point { y: shore_y } })
+  while race.clock_ms < 700 { _ = race.tick() }
+  expect race.arrivals.list.map(it => (it.animal, it.at_ms))
+    == [(:dog, 695), (:rat, 700), (:tiger, 700), (:snake, 700), (:pig, 700)]
 }
 
 test "the rat beats the ox only by a leap that's neither early nor late" {

@@ -26,5 +26,8 @@ pub fn place_of_year(year: u16) -> Int {
   (Int(year) - first_year).floor_mod(12)
 }
 
+expect Animal.all.map(animal => animal.title).join(" ")
+  == "Rat Ox Tiger Rabbit Dragon Snake Horse Goat Monkey Rooster Dog Pig"
+
 expect Animal.all[place_of_year(2027)] == :goat
 expect Animal.all[place_of_year(1988)] == :dragon
