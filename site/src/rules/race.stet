@@ -30,6 +30,8 @@ pub type Race {
 }
   claim every arrival in @arrivals.list { arrival.at_ms <= @clock_ms }
   claim @arrivals.keeps_the_tale_in_ties()
+  // There's no way back onto the ox or into the air, so there's no second leap.
+  claim every method { (old @rat).may_become(@rat) }
 
 pub fn Race.new(crossing: Crossing, seed: Int) -> Race {
   var rng = random.new(seed)
@@ -60,7 +62,9 @@ pub fn Race.possible_leap(self) -> Leap? {
 pub fn Race.leap(edit self) -> Bool {
   claim result == (old @possible_leap() is not none)
   claim if result {
-    old @rat is :riding(_) and @rat is :leaping(_)
+    old @rat is :riding(_)
+      and @rat is :leaping(leap)
+      and identical(some(leap), old @possible_leap())
   } else {
     identical(self, old self)
   }
@@ -85,8 +89,8 @@ pub fn Race.tick(edit self) -> List<Event> {
 
   claim @clock_ms == old @clock_ms + 5 and @arrivals.continues(old @arrivals, @clock_ms)
 
-  // There's no way back onto the ox, so there's no second leap.
-  claim if old @rat is not :riding(_) { @rat is not :riding(_) }
+  // The leap is the player's to take, until the ox has landed.
+  claim if old @rat is :riding(_) and not @ox.is_ashore() { @rat is :riding(_) }
 
   var events = List<Event>()
   @clock_ms += tick_ms
@@ -129,6 +133,8 @@ fn Race.roll_waves(edit self) {
 }
 
 fn Race.move_rat(edit self) -> Event? {
+  claim if old @rat is :riding(_) and not @ox.is_ashore() { @rat is :riding(_) }
+
   if @rat is :riding(_) { return @ride() }
   was_leaping = @rat is :leaping(_)
   @rat = @rat.moved_on()

@@ -58,6 +58,20 @@ test "the rat beats the ox only by a leap that's neither early nor late" {
   expect (result.place_of(:rat) < result.place_of(:ox)) == beats_ox
 }
 
+test "a rat who has leapt takes no more orders, in the air, in the water or ashore" (trick: Trick) {
+  var race = on_open_water(), has_paddled = false
+  _ = tick_until_ox_at(edit race, shore_y - 600.0)
+  expect race.leap()
+  while not race.is_ashore(:rat) {
+    if race.tick().has(:splashed) { has_paddled = true }
+    before = copy race
+    race.send_rat(trick)
+    expect not race.leap() and race == before
+  }
+
+  expect has_paddled
+}
+
 test "a rat who never leaps gets ashore after the ox" {
   result = calendar_of(play(on_open_water(), :idle))
   expect result.place_of(:rat) > result.place_of(:ox)

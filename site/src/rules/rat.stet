@@ -14,6 +14,17 @@ pub data Leap { from: Point, to: Point, flown_ms: Int = 0 }
 
 pub type Rat = riding(Rider) | leaping(Leap) | paddling(Point) | ashore(Point)
 
+// His race only goes forward, and a leap can't be aimed again or begun again in the air.
+pub spec fn Rat.may_become(self, next: Rat) -> Bool {
+  match (self, next) {
+    (:riding(_), :riding(_) | :leaping(_)) => true
+    (:leaping(was), :leaping(now)) => identical(now.to, was.to) and now.flown_ms >= was.flown_ms
+    (:leaping(_) | :paddling(_), :paddling(_) | :ashore(_)) => true
+    (:ashore(_), :ashore(_)) => true
+    else => false
+  }
+}
+
 pub fn Rat.position(self, ox: Ox) -> Point {
   match self {
     :riding(on_back) => ox.point_on_body(on_back.offset())
