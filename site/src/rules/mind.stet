@@ -4,8 +4,10 @@ import ./units { Strength, tick_ms }
 
 pub const glance_ms = 350
 
-// The first three are his own opinions, and the rest come from the rat.
 pub type Urge = shore | reeds | eddy | veer | steady | dash
+
+// The others come from the rat.
+pub spec fn Urge.is_his_own(self) -> Bool { self is :shore | :reeds | :eddy }
 
 pub table Side | sign: Int {
   left         | -1
@@ -42,9 +44,11 @@ pub fn Mind.new() -> Mind {
 pub fn Mind.weigh(edit self, pulls: [Pull]) {
   require pulls.size > 0
 
-  // His eyes are on an urge that no other beats.
-  claim any pull in pulls {
-    pull.wish == @gaze and every other in pulls { other.strength <= pull.strength }
+  // His eyes are on the first urge that no other beats.
+  claim any chosen, pull in pulls {
+    pull.wish == @gaze and every i, other in pulls {
+      if i < chosen { other.strength < pull.strength } else { other.strength <= pull.strength }
+    }
   }
 
   // A glance starts over whenever his eyes move, and he acts on it just when it's complete.
@@ -63,6 +67,16 @@ pub fn Mind.weigh(edit self, pulls: [Pull]) {
   if @gazed_ms == glance_ms {
     @following = wish
     @heading += (wish.side.sign * full_turn - @heading).clamp(-1, 1)
+  }
+}
+
+// No urge beats the one that he's looking at, and his own opinions win a tie with the rat's.
+pub spec fn Mind.eyes_the_strongest(self, pulls: [Pull]) -> Bool {
+  any pull in pulls {
+    pull.wish == @gaze and every other in pulls {
+      loses_a_tie = other.wish.urge.is_his_own() and not @gaze.urge.is_his_own()
+      if loses_a_tie { pull.strength > other.strength } else { pull.strength >= other.strength }
+    }
   }
 }
 

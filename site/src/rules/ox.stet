@@ -43,7 +43,8 @@ pub fn Ox.is_ashore(self) -> Bool { @mouth().y >= shore_y }
 
 // Everything that he wants just now. His own opinions come first, so they win a tie.
 pub fn Ox.pulls(self, river: River) -> List<Pull> {
-  claim result.size == 4
+  claim result.size == 4 and result[0] == urges.shore and result[3] == @nudge.pull()
+  claim result[1].wish.urge == :reeds and result[2].wish.urge == :eddy
 
   [
     urges.shore,
@@ -77,10 +78,7 @@ pub fn Ox.is_eating(self, river: River) -> Bool {
 
 // Lets one tick pass.
 pub fn Ox.swim(edit self, edit river: River) {
-  claim any pull in old @pulls(river) {
-    pull.wish == @mind.gaze and every other in old @pulls(river) { other.strength <= pull.strength }
-  }
-
+  claim @mind.eyes_the_strongest(old @pulls(river))
   claim if @mind.heading != old @mind.heading {
     @mind.gaze == old @mind.gaze and @mind.gazed_ms == 350 and @mind.following == @mind.gaze
   }

@@ -51,6 +51,18 @@ test "a fresh trick beats his appetite, and a worn one doesn't" {
   }
 }
 
+test "each of his own opinions wins a tie with a trick, and loses to one more point" {
+  (river, urge, strength) = each(
+    (River {}, mind.Urge.shore, 30),
+    (river_with(:reeds, 0.0, 200.0), mind.Urge.reeds, 55),
+    (river_with(:eddy, 0.0, 200.0), mind.Urge.eddy, 85),
+  )
+  (power, winner) = each((strength, urge), (strength + 1, mind.Urge.dash))
+  var ox = Ox { nudge: Nudge { trick: :tail, power } }, water = copy river
+  ox.swim(edit water)
+  expect ox.mind.gaze.urge == winner
+}
+
 test "left alone, he swims round an eddy" {
   var ox = Ox(), river = river_with(:eddy, each(-60.0, 0.0, 60.0), 700.0)
   for _ in 0..1_600 {
