@@ -51,15 +51,7 @@ pub fn Mind.weigh(edit self, pulls: [Pull]) {
     }
   }
 
-  // A glance starts over whenever his eyes move, and he acts on it just when it's complete.
-  claim @gazed_ms == if @gaze == old @gaze { min(old @gazed_ms + tick_ms, 350) } else { 0 }
-  claim @following == if @gazed_ms == 350 { @gaze } else { old @following }
-
-  // He never turns without warning, and after the warning he does turn the way that he's looking.
-  claim if @gazed_ms < 350 { @heading == old @heading }
-  claim if @gazed_ms == 350 {
-    left_to_turn(@heading, @gaze.side) == max(0, left_to_turn(old @heading, @gaze.side) - 1)
-  }
+  claim @follows_his_eyes(old self)
 
   wish = strongest(pulls).wish
   @gazed_ms = if wish == @gaze { min(@gazed_ms + tick_ms, glance_ms) } else { 0 }
@@ -78,6 +70,20 @@ pub spec fn Mind.eyes_the_strongest(self, pulls: [Pull]) -> Bool {
       if loses_a_tie { pull.strength > other.strength } else { pull.strength >= other.strength }
     }
   }
+}
+
+// How a Mind differs from the one of a tick before. A glance starts over whenever his eyes move.
+// Until it's complete he holds his course, and then he does turn the way that he's looking.
+pub spec fn Mind.follows_his_eyes(self, before: Mind) -> Bool {
+  warned_ms = if @gaze == before.gaze { min(before.gazed_ms + 5, 350) } else { 0 }
+  if @gazed_ms != warned_ms { return false }
+  if warned_ms < 350 {
+    return @following == before.following and @heading == before.heading
+  }
+
+  @following == @gaze
+    and (@heading - before.heading).abs() <= 1
+    and left_to_turn(@heading, @gaze.side) == max(0, left_to_turn(before.heading, @gaze.side) - 1)
 }
 
 spec fn left_to_turn(heading: Int, side: Side) -> Int { (side.sign * full_turn - heading).abs() }

@@ -79,9 +79,7 @@ pub fn Ox.is_eating(self, river: River) -> Bool {
 // Lets one tick pass.
 pub fn Ox.swim(edit self, edit river: River) {
   claim @mind.eyes_the_strongest(old @pulls(river))
-  claim if @mind.heading != old @mind.heading {
-    @mind.gaze == old @mind.gaze and @mind.gazed_ms == 350 and @mind.following == @mind.gaze
-  }
+  claim @mind.follows_his_eyes(old @mind)
 
   @mind.weigh(@pulls(river))
   @tricks.rest()

@@ -1,4 +1,5 @@
 // Stand-ins for people, which play whole races in the tests.
+import random
 import ./race { Race }
 import ./tricks { Trick }
 
@@ -17,6 +18,12 @@ pub fn play(take race: Race, player: Player) -> Race {
   }
 
   race
+}
+
+// Call this before each tick, for a player who presses about two keys a second without looking.
+pub fn press_at_random(edit race: Race, edit rng: random.Rng) {
+  if rng.chance(0.01) { race.send_rat(Trick.all[rng.below(4)]) }
+  if rng.chance(0.001) { _ = race.leap() }
 }
 
 fn next_move(race: Race, player: Player) -> Trick? {

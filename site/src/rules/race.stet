@@ -1,6 +1,7 @@
 // One whole race, from the start to the last animal ashore.
 import random
 import ./calendar { Arrivals }
+import ./mind { Side }
 import ./ox { Ox }
 import ./rat { Leap, Rat }
 import ./rider { Rider, spot }
@@ -32,6 +33,8 @@ pub type Race {
   claim @arrivals.keeps_the_tale_in_ties()
   // There's no way back onto the ox or into the air, so there's no second leap.
   claim every method { (old @rat).may_become(@rat) }
+  // The player's orders move only the rat. The ox's mind, his tricks and all else wait for a tick.
+  claim every pub method except [tick] { identical(self, Race { ..old self, rat: @rat }) }
 
 pub fn Race.new(crossing: Crossing, seed: Int) -> Race {
   var rng = random.new(seed)
@@ -89,6 +92,18 @@ pub fn Race.tick(edit self) -> List<Event> {
 
   claim @clock_ms == old @clock_ms + 5 and @arrivals.continues(old @arrivals, @clock_ms)
 
+  // Until he lands, the ox looks at his strongest urge, and turns only as his eyes have shown.
+  claim if not old @ox.is_ashore() { @ox.mind.eyes_the_strongest(old @ox.pulls(@river)) }
+  claim if not old @ox.is_ashore() { @ox.mind.follows_his_eyes(old @ox.mind) }
+  claim if old @ox.is_ashore() { identical(@ox, old @ox) }
+
+  // No turn takes the player by surprise, or goes away from the side that he's looking to.
+  spec was = old @ox.mind
+  claim if @ox.mind.heading != was.heading {
+    away_from: Side = if @ox.mind.heading > was.heading { :left } else { :right }
+    @ox.mind.gaze == was.gaze and @ox.mind.gazed_ms >= 350 and was.gaze.side != away_from
+  }
+
   // The leap is the player's to take, until the ox has landed.
   claim if old @rat is :riding(_) and not @ox.is_ashore() { @rat is :riding(_) }
 
@@ -133,6 +148,8 @@ fn Race.roll_waves(edit self) {
 }
 
 fn Race.move_rat(edit self) -> Event? {
+  claim @ox.mind == old @ox.mind and identical(@ox.at, old @ox.at)
+  claim if old @ox.is_ashore() { identical(@ox, old @ox) }
   claim if old @rat is :riding(_) and not @ox.is_ashore() { @rat is :riding(_) }
 
   if @rat is :riding(_) { return @ride() }

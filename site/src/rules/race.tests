@@ -1,5 +1,6 @@
 import ./calendar { Calendar }
-import ./players { Player, play }
+import ./mind { Side }
+import ./players { Player, play, press_at_random }
 import ./point { Point }
 import ./river { Wave }
 
@@ -19,8 +20,7 @@ test "the calendar agrees with a judge who watches the shoreline, whatever the p
   var race = Race(each(Crossing.all), seed), rng = random.new(seed), seen = List<(Animal, Int)>()
   while seen.size < 12 {
     expect race.clock_ms < 150_000 and race.arrivals.calendar() is none
-    if rng.chance(0.01) { race.send_rat(Trick.all[rng.below(4)]) }
-    if rng.chance(0.001) { _ = race.leap() }
+    press_at_random(edit race, edit rng)
     _ = race.tick()
 
     var touching = race.rivals.filter(rival => rival.at.y >= 8_200.0).map(rival => rival.animal)
@@ -33,6 +33,35 @@ test "the calendar agrees with a judge who watches the shoreline, whatever the p
 
   expect calendar_of(race).places.map(place => (place.animal, place.at_ms)) == seen
   expect race.standings() == seen.map(entry => entry.0)
+}
+
+fn way_of(step: F64) -> Side {
+  if step < 0.0 { :left } else if step > 0.0 { :right } else { :ahead }
+}
+
+test "he sets off to a side only after looking there, and never backs up or crosses the ropes" {
+  set_time_limit(120s)
+  seed = each(0..4)
+  var race = Race(:dusk, seed), rng = random.new(seed)
+  var looked_ms = 0, going = Side.ahead, turns = 0
+  while not race.ox.is_ashore() {
+    before = copy race.ox
+    press_at_random(edit race, edit rng)
+    _ = race.tick()
+
+    (at, looking) = (race.ox.at, race.ox.mind.gaze.side)
+    expect at.y >= before.at.y and at.x.abs() <= 660.0
+    looked_ms = if looking == before.mind.gaze.side { looked_ms + 5 } else { 0 }
+    way = way_of(at.x - before.at.x)
+    if way != going and way != :ahead {
+      expect way == looking and looked_ms >= 350
+      turns += 1
+    }
+
+    going = way
+  }
+
+  expect turns > 10
 }
 
 test "animals who land in the same tick keep the order of the old tale" {
