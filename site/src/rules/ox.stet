@@ -62,6 +62,7 @@ pub fn Ox.feel(edit self, trick: Trick) -> Bool {
   claim result == (power > 30)
   claim @nudge == if result { Nudge { trick, power } } else { old @nudge }
   claim @tricks.power(trick) < power or power == 0
+  claim @tricks.has_worn(trick, old @tricks)
 
   // A trick can only add to his urges. It never steers him directly.
   claim @mind == old @mind and identical(@at, old @at)
@@ -80,6 +81,7 @@ pub fn Ox.is_eating(self, river: River) -> Bool {
 pub fn Ox.swim(edit self, edit river: River) {
   claim @mind.eyes_the_strongest(old @pulls(river))
   claim @mind.follows_his_eyes(old @mind)
+  claim @has_rested(old self)
 
   @mind.weigh(@pulls(river))
   @tricks.rest()
@@ -92,6 +94,23 @@ pub fn Ox.swim(edit self, edit river: River) {
 
   @speed += per_tick(5.0 * (@wanted_speed(river) - @speed))
   @at = @next_position()
+}
+
+// A tick has passed with no trick.
+pub spec fn Ox.has_rested(self, before: Ox) -> Bool {
+  @nudge.has_aged(before.nudge) and every trick: Trick { @tricks.has_rested(trick, before.tricks) }
+}
+
+// A tick has passed, and ended with this trick. Unless he's tired of it, it's now the rat's pull on
+// him, and is only as strong as the trick was.
+pub spec fn Ox.has_felt(self, trick: Trick, before: Ox) -> Bool {
+  power = before.tricks.next_power(trick)
+  is_fresh = @nudge.trick == trick and @nudge.power == power and @nudge.age_ms == 0
+  has_right_nudge = if power > 30 { is_fresh } else { @nudge.has_aged(before.nudge) }
+  is_worn = @tricks.power(trick) == max(0, power - 25) and @tricks.idle_ms(trick) == 0
+  has_right_nudge
+    and is_worn
+    and every other: Trick { other == trick or @tricks.has_rested(other, before.tricks) }
 }
 
 fn Ox.wanted_speed(self, river: River) -> F64 {

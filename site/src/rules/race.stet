@@ -37,6 +37,9 @@ pub type Race {
   claim every pub method except [tick] { identical(self, Race { ..old self, rat: @rat }) }
 
 pub fn Race.new(crossing: Crossing, seed: Int) -> Race {
+  claim every trick: Trick { result.ox.tricks.power(trick) == 100 }
+  claim result.has_footing() and result.arrivals.list.is_empty()
+
   var rng = random.new(seed)
   Race { crossing, river: River.generate(crossing, edit rng), rivals: line_up(crossing, edit rng) }
 }
@@ -51,7 +54,14 @@ pub fn Race.is_ashore(self, animal: Animal) -> Bool {
 
 pub fn Race.has_footing(self) -> Bool { @rat is :riding(on_back) and not on_back.is_clinging() }
 
+// The trick that the rat is on his way to do.
+spec fn Race.errand(self) -> Trick? {
+  if @rat is :riding(on_back) { on_back.errand } else { none }
+}
+
 pub fn Race.send_rat(edit self, trick: Trick) {
+  claim if old @has_footing() { @errand() == trick } else { identical(self, old self) }
+
   if edit @rat is :riding(on_back) { on_back.send(trick) }
 }
 
@@ -104,6 +114,20 @@ pub fn Race.tick(edit self) -> List<Event> {
     @ox.mind.gaze == was.gaze and @ox.mind.gazed_ms >= 350 and was.gaze.side != away_from
   }
 
+  // A trick is done just once for each order, and wears down. In any other tick, they all rest.
+  claim @errand() is none or @errand() == old @errand() or @ox.is_ashore()
+  claim old @ox.is_ashore()
+    or @ox.has_rested(old @ox)
+    or any trick: Trick { is_done(trick, result) }
+  claim every trick: Trick {
+    if is_done(trick, result) {
+      old @errand() == trick
+        and @errand() is none
+        and @ox.has_felt(trick, old @ox)
+        and result.has(:heeded(trick)) == ((old @ox.tricks).next_power(trick) > 30)
+    }
+  }
+
   // The leap is the player's to take, until the ox has landed.
   claim if old @rat is :riding(_) and not @ox.is_ashore() { @rat is :riding(_) }
 
@@ -116,8 +140,13 @@ pub fn Race.tick(edit self) -> List<Event> {
   events + @record_arrivals()
 }
 
+spec fn is_done(trick: Trick, events: [Event]) -> Bool {
+  events.has(:heeded(trick)) or events.has(:ignored(trick))
+}
+
 fn Race.record_arrivals(edit self) -> List<Event> {
   proved require every arrival in @arrivals.list { arrival.at_ms < @clock_ms }
+  claim every event in result { event is :landed(_) }
   claim every animal: Animal {
     @arrivals.has(animal) == ((old self).arrivals.has(animal) or @is_ashore(animal))
   }
@@ -149,7 +178,7 @@ fn Race.roll_waves(edit self) {
 
 fn Race.move_rat(edit self) -> Event? {
   claim @ox.mind == old @ox.mind and identical(@ox.at, old @ox.at)
-  claim if old @ox.is_ashore() { identical(@ox, old @ox) }
+  claim @errand() is none or @errand() == old @errand() or @ox.is_ashore()
   claim if old @rat is :riding(_) and not @ox.is_ashore() { @rat is :riding(_) }
 
   if @rat is :riding(_) { return @ride() }

@@ -64,6 +64,26 @@ test "he sets off to a side only after looking there, and never backs up or cros
   expect turns > 10
 }
 
+fn tick_for(edit race: Race, ms: Int) -> List<Event> {
+  var events = List<Event>()
+  for _ in 0..ms / tick_ms { events.append(race.tick()) }
+  events
+}
+
+test "he ignores a trick that's ordered every second, until it has been rested" (trick: Trick) {
+  var race = on_open_water()
+  for is_heeded in [true, true, true, false, false] {
+    race.send_rat(trick)
+    expected: Event = if is_heeded { :heeded(trick) } else { :ignored(trick) }
+    expect tick_for(edit race, 1_000) == [expected]
+  }
+
+  expect tick_for(edit race, 10_400).is_empty() and race.ox.tricks.power(trick) < 100
+  expect tick_for(edit race, 200).is_empty() and race.ox.tricks.power(trick) == 100
+  race.send_rat(trick)
+  expect tick_for(edit race, 1_000) == [Event.heeded(trick)]
+}
+
 test "animals who land in the same tick keep the order of the old tale" {
   var race = on_open_water()
   race.rivals.reverse()

@@ -62,3 +62,8 @@ pub fn Nudge.pull(self) -> Pull {
   faded = max(0, @age_ms - 450) / ms_per_point
   Pull { wish: wish_for(@trick), strength: max(0, @power - faded) }
 }
+
+// It's the same nudge, one tick later.
+pub spec fn Nudge.has_aged(self, before: Nudge) -> Bool {
+  @trick == before.trick and @power == before.power and @age_ms == before.age_ms + 5
+}
