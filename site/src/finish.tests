@@ -118,3 +118,23 @@ test "a result is kept as the best for its own crossing, even after a reload" {
   tab.reload()
   expect tab.texts(css(".choice small")) == expected
 }
+
+test "a poor result spoils none of the bests, even those that another tab saved meanwhile" {
+  set_time_limit(240s)
+  tab = near_the_shore()
+  bests =
+    `"dawn":{"place":0,"ms":41000},"dusk":{"place":2,"ms":52500},"night":{"place":7,"ms":58250}`
+  tab.store(:local, "records", `{"bests":{` + bests + "}}")
+  wait_until(() => tab.is_visible("Race again"))
+  tab.reload()
+  expect tab.texts(css(".choice small"))
+    == ["Best: 1st in 41.00 s", "Best: 3rd in 52.50 s", "Best: 8th in 58.25 s"]
+}
+
+test "the calendar is shown even if the result can't be saved" {
+  set_time_limit(240s)
+  tab = near_the_shore()
+  tab.set_storage_full(true)
+  wait_until(() => tab.is_visible("Race again"))
+  expect tab.count(css(".results li")) == 12
+}

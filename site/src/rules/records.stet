@@ -1,6 +1,6 @@
 // The player's best result on each crossing.
 import json { Json }
-import ./calendar { Calendar }
+import ./calendar { Arrival, Calendar }
 import ./river { Crossing }
 
 // This counts from 0.
@@ -10,6 +10,8 @@ pub data Finish { place: Place, ms: Int }
 pub Finish is Json
 
 pub fn rats_finish(calendar: Calendar) -> Finish {
+  claim calendar.places[result.place] == Arrival { animal: :rat, at_ms: result.ms }
+
   place = calendar.place_of(:rat)
   Finish { place, ms: calendar.places[place].at_ms }
 }
@@ -27,6 +29,15 @@ pub fn Records.enter(edit self, crossing: Crossing, finish: Finish) {
     @best(crossing) is some(best) and best.place <= before.place
   }
 
+  spec was = old @best(crossing)
+  claim @best(crossing)
+    == if was is some(before) and not finish.beats(before) { before } else { finish }
+  claim every other: Crossing { other == crossing or @best(other) == (old self).best(other) }
+
   if @best(crossing) is some(held) and (held.place, held.ms) <= (finish.place, finish.ms) { return }
   @bests[crossing.name] = finish
+}
+
+spec fn Finish.beats(self, other: Finish) -> Bool {
+  @place < other.place or (@place == other.place and @ms < other.ms)
 }

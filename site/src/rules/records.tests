@@ -8,3 +8,12 @@ test "a record falls to a better place, or to the same place in less time" {
   expect records.best(:dusk) == if is_better { Finish { place, ms } } else { held }
   expect records.best(:dawn) is none
 }
+
+test "each crossing keeps the best of its own results" (results: List<(Crossing, Finish)>) {
+  var records = Records {}
+  for (crossing, finish) in results { records.enter(crossing, finish) }
+  for crossing in Crossing.all {
+    own = results.filter(it => it.0 == crossing).map(it => it.1)
+    expect records.best(crossing) == own.sorted_by(it => it.ms).sorted_by(it => it.place).first()
+  }
+}
