@@ -42,6 +42,25 @@ test "left alone, he turns aside for reeds, eats them and swims on" {
   expect ox.mind.following.urge == :shore and 1_250.0 < ox.at.y < 1_400.0
 }
 
+// How hard a clump would pull if it were right under his nose.
+fn appetite(ox: Ox) -> Int {
+  pulls = ox.pulls(river_with(:reeds, ox.mouth().x, ox.mouth().y))
+  pulls.filter(pull => pull.wish.urge == :reeds)[0].strength
+}
+
+test "only a finished meal ends his hunger, which then grows again" {
+  finishes = each(true, false)
+  var ox = Ox { hungry_ms: 60_000 }, river = river_with(:reeds, 0.0, 300.0)
+  while not ox.is_eating(river) { ox.swim(edit river) }
+  if not finishes { expect ox.feel(:tail) }
+  swim_for(edit ox, edit river, 2_000)
+  expect river.features.is_empty() == finishes
+  expect appetite(ox) == if finishes { 55 } else { 92 }
+
+  swim_for(edit ox, edit river, 4_000)
+  expect appetite(ox) == if finishes { 65 } else { 92 }
+}
+
 test "a fresh trick beats his appetite, and a worn one doesn't" {
   var ox = Ox(), river = river_with(:reeds, 100.0, 170.0)
   for urge in [mind.Urge.steady, :steady, :reeds] {
