@@ -154,6 +154,19 @@ test "no wave strikes without a second's warning" {
   expect sweeps > 3
 }
 
+fn waves_passed(race: Race) -> Int { race.river.waves.count(wave => wave.y < race.ox.at.y) }
+
+test "each crossing has more waves and faster rivals than the last" {
+  set_time_limit(120s)
+  seed = each(0..3)
+  races = [Crossing.dawn, :dusk, :night].map(crossing => play(Race(crossing, seed), :idle))
+  expect 0 < waves_passed(races[0]) < waves_passed(races[1]) < waves_passed(races[2])
+  for rival in Animal.all[2..] {
+    times = races.map(calendar_of).map(it => it.places[it.place_of(rival)].at_ms)
+    expect times[0] > times[1] > times[2]
+  }
+}
+
 test "every crossing can be won" (crossing: Crossing) {
   set_time_limit(120s)
   expect List.filled_by(10, i => i).any(seed => {

@@ -15,6 +15,10 @@ pub table Crossing | title: Str | blurb: Str                 | wave_gap: F64 | r
   night            | "Night"    | "High water, no mercy"     | 2_150.0       | 106
 }
 
+// Each crossing is harder than the last.
+claim Crossing.dawn.wave_gap > Crossing.dusk.wave_gap > Crossing.night.wave_gap
+claim Crossing.dawn.rival_percent > Crossing.dusk.rival_percent > Crossing.night.rival_percent
+
 pub table Kind | half_width: F64 | half_length: F64 {
   reeds        | 85.0            | 70.0
   eddy         | 110.0           | 110.0
