@@ -25,6 +25,34 @@ test "each trick moves him in its own way" {
   expect position_after(River {}, [:tail]).y > alone.y + 200.0
 }
 
+test "a dash and a stop for lunch each wait for a glance, as a turn does" {
+  dashes = each(true, false)
+  var ox = Ox { speed: cruising_speed }, river = River {}
+  if dashes { expect ox.feel(:tail) } else { river = river_with(:reeds, 0.0, 150.0) }
+  swim_for(edit ox, edit river, 350)
+  expect ox.mind.gaze.urge != :shore and ox.speed == cruising_speed
+  swim_for(edit ox, edit river, 100)
+  expect if dashes { ox.speed > 170.0 } else { ox.speed < 100.0 }
+}
+
+test "the ropes stop him, however he's tugged" {
+  (ear, x, rope) = each((Trick.left_ear, -600.0, -660.0), (Trick.right_ear, 600.0, 660.0))
+  var ox = Ox { at: Point { x } }, river = River {}
+  expect ox.feel(ear)
+  swim_for(edit ox, edit river, 4_000)
+  expect ox.at.x == rope
+}
+
+test "when he turns right, his tail swings left and his left ear leads" {
+  var ox = Ox(), river = River {}
+  expect ox.feel(:right_ear)
+  swim_for(edit ox, edit river, 800)
+  (offset, right, ahead) =
+    each((Point { y: -100.0 }, -47.0, -88.3), (Point { x: -100.0 }, -88.3, 47.0))
+  expected = Point { x: ox.at.x + right, y: ox.at.y + ahead }
+  expect ox.point_on_body(offset).distance_to(expected) < 0.1
+}
+
 test "each tug turns him less than the last, and he ignores the fourth" {
   once = position_after(River {}, [Trick.right_ear; 1]).x
   twice = position_after(River {}, [Trick.right_ear; 2]).x
