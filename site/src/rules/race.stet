@@ -67,6 +67,12 @@ pub fn Race.send_rat(edit self, trick: Trick) {
 
 // The leap that the rat would make now, if he may.
 pub fn Race.possible_leap(self) -> Leap? {
+  claim if result is some(leap) {
+    @rat is :riding(on_back)
+      and not on_back.is_clinging()
+      and identical(leap.from, @rat.position(@ox))
+  }
+
   if not @has_footing() or @ox.at.y < shore_y - leap_opens_at { return none }
   Leap(@rat.position(@ox), @ox.speed)
 }

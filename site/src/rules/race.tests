@@ -121,6 +121,32 @@ test "a rat who has leapt takes no more orders, in the air, in the water or asho
   expect has_paddled
 }
 
+test "a leap goes straight ahead from where he stands, and further from a dashing ox" {
+  (trick, length) = each((Trick.left_ear, 334.5), (Trick.tail, 415.0))
+  var race = on_open_water()
+  _ = tick_until_ox_at(edit race, shore_y - 800.0)
+  race.send_rat(trick)
+  _ = tick_for(edit race, 2_000)
+  from = race.rat.position(race.ox)
+  expect race.leap() and race.rat.position(race.ox) == from
+  expect tick_for(edit race, 700).has(:splashed)
+  expect race.rat.position(race.ox).distance_to(Point { x: from.x, y: from.y + length }) < 1.0
+}
+
+test "a rat who's swept off can't leap for two and a half seconds" {
+  var race = on_open_water()
+  race.send_rat(:tail)
+  _ = tick_until_ox_at(edit race, shore_y - 690.0)
+  race.river.waves.push(Wave { id: 0, y: race.rat.position(race.ox).y })
+  expect race.tick().has(:swept)
+  for _ in 0..2_500 / tick_ms {
+    expect not race.leap()
+    _ = race.tick()
+  }
+
+  expect race.leap()
+}
+
 test "a rat who never leaps gets ashore after the ox" {
   result = calendar_of(play(on_open_water(), :idle))
   expect result.place_of(:rat) > result.place_of(:ox)

@@ -32,6 +32,14 @@ test "a wave sweeps him off the ears and the tail, but not the horns" (trick: Tr
   expect rider.meet_wave() == (trick != :horns)
 }
 
+test "on his way to the tail, he's safe until he's halfway" {
+  (ms, is_swept) = each((260, false), (265, true))
+  var rider = Rider()
+  rider.send(:tail)
+  for _ in 0..ms / tick_ms { _ = rider.scamper() }
+  expect rider.meet_wave() == is_swept
+}
+
 test "once he's swept off, he can do nothing until he has climbed back" {
   var rider = Rider()
   _ = time_to(edit rider, :left_ear)
