@@ -37,6 +37,37 @@ test "an arrow, a letter, a button and a touch all send the rat to tug the left 
   expect freshness(tab, "left_ear") == 75 and freshness(tab, "right_ear") == 100
 }
 
+test "every arrow, letter, button and touch does its own trick, and no other" {
+  set_time_limit(120s)
+  controls = [
+    ("left_ear", "left", "a", "Left ear"),
+    ("right_ear", "right", "d", "Right ear"),
+    ("horns", "down", "s", "Horns"),
+    ("tail", "up", "w", "Tail"),
+  ]
+  (trick, arrow, letter, label) = each(controls)
+  tab = start_race()
+  match each(0..4) {
+    0 => tab.press(arrow)
+    1 => tab.press(letter)
+    2 => tab.click(label)
+    else => tab.click(css(".spot.at-{trick}"))
+  }
+
+  wait(600ms)
+  for (other, _, _, _) in controls {
+    expect freshness(tab, other) == if other == trick { 75 } else { 100 }
+  }
+}
+
+test "a stall counts as only a tenth of a second" {
+  tab = open_muted()
+  tab.set_frame_rate(1)
+  tab.click("Start the race")
+  wait(5s)
+  expect tab.texts(css(".clock")) == ["0.50 s"]
+}
+
 test "the ox's pupils move before he turns" {
   tab = start_race()
   tab.press("right")

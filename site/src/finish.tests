@@ -41,6 +41,11 @@ test "a leap when the page says so lands on the sand, ahead of the ox" {
   wait(500ms)
   expect position(tab, ".rat.is-cheering") == ring
   expect position(tab, ".ox").y + 90.0 < position(tab, ".far-bank").y
+
+  // His clock has stopped, though the race goes on.
+  his_time = tab.texts(css(".clock"))[0]
+  wait(500ms)
+  expect tab.texts(css(".clock"))[0] == his_time
 }
 
 test "a leap that's too soon ends in the water" {
@@ -137,4 +142,16 @@ test "the calendar is shown even if the result can't be saved" {
   tab.set_storage_full(true)
   wait_until(() => tab.is_visible("Race again"))
   expect tab.count(css(".results li")) == 12
+}
+
+test "racing again keeps the crossing" {
+  set_time_limit(240s)
+  tab = open_muted()
+  tab.set_frame_rate(10)
+  tab.click(css(".choice.at-dusk"))
+  tab.click("Start the race")
+  wait(60s)
+  wait_until(() => tab.is_visible("Race again"))
+  tab.click("Race again")
+  expect tab.count(css("main.at-dusk .standings")) == 1
 }

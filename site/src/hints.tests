@@ -22,3 +22,16 @@ test "the wave hint shows for a second before any sweep" (crossing: Crossing, se
     if race.tick().has(:swept) { expect warned_ms >= 1_000 }
   }
 }
+
+test "the eddy hint shows when he's driven into one" {
+  var race = Race(:dawn, 0), rng = random.new(0)
+  while not race.river.has(:eddy, race.ox.mouth())
+      or race.is_wave_near()
+      or not race.has_footing() {
+    expect not race.ox.is_ashore()
+    press_at_random(edit race, edit rng)
+    _ = race.tick()
+  }
+
+  expect hint_for(race, none) == :eddy
+}

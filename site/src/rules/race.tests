@@ -35,6 +35,37 @@ test "the calendar agrees with a judge who watches the shoreline, whatever the p
   expect race.standings() == seen.map(entry => entry.0)
 }
 
+test "all twelve get ashore, and each is announced once" (crossing: Crossing, seed: u32) {
+  set_time_limit(240s)
+  var race = Race(crossing, seed), rng = random.new(seed), announced = List<Animal>()
+  while race.arrivals.calendar() is none {
+    expect race.clock_ms < 150_000
+    press_at_random(edit race, edit rng)
+    for event in race.tick() {
+      if event is :landed(animal) { announced.push(animal) }
+    }
+  }
+
+  expect announced == calendar_of(race).places.map(place => place.animal)
+}
+
+test "the standings have those ashore first, and then the rest from the front" {
+  var race = on_open_water()
+
+  // They all swim as steadily as the tiger.
+  tiger = copy race.rivals[0]
+  for i, animal in Animal.all[2..] {
+    race.rivals[i] = Rival { ..tiger, animal, lands_at_ms: 94_000 - 10_000 * i }
+  }
+
+  _ = tick_for(edit race, 15_000)
+
+  // The ox would take 61 seconds, and his mouth is ahead of the rat.
+  expect race.arrivals.list.size == 2
+  expect race.standings().map(animal => animal.name).join(" ")
+    == "pig dog rooster monkey goat horse ox rat snake dragon rabbit tiger"
+}
+
 fn way_of(step: F64) -> Side {
   if step < 0.0 { :left } else if step > 0.0 { :right } else { :ahead }
 }
