@@ -29,30 +29,57 @@ and a rat who never leaps hops down after the ox. Your best result on each cross
 
 ## The rules that it keeps
 
-These are proved of the code in site/src/rules. No proof covers what's drawn.
+The proofs are about the code in site/src/rules. They reach `Race.tick`, `Race.send_rat` and
+`Race.leap`, which are all that the page can do to a race. They cover calls that return, so they don't
+rule out a panic. No proof covers what's drawn, the frame loop, or saving in the browser.
 
-- **The ox follows his strongest urge, and his eyes show it before he turns.** Each time he weighs
-  his urges, his gaze goes to one that no other beats. He takes it up once he has looked at it for
-  0.35 s, and then turns its way. His heading changes at no other time, and no trick steers him
-  directly. How strong each urge is, which way it points, and how his heading moves him are only tested.
-- **A repeated trick weakens until it has been rested.** Each use takes 25 of its 100 points, and
-  leaves the other tricks alone. He ignores it at 30 or less. Nothing comes back in the first 1.5 s of
-  rest, and all of it has by 11.5 s. That the race lets this time pass is only tested.
-- **The calendar lists all twelve animals exactly once, in the order they reached shore.** An animal is
-  written down in the first tick that finds it ashore, after all who came before, and there's a calendar
-  just when all twelve are written down. Deciding that one is ashore, and that they all get there, are
-  only tested.
-- **There's one leap.** Only a riding rat can leap, and he never gets back on.
-- A new result never makes a crossing's best place worse.
+**The ox follows his strongest urge, and his eyes show it before he turns.**
+- Proved: in every tick until he lands, his gaze goes to an urge that no other beats, and his own
+  opinions win a tie with the rat. He takes it up once he has looked at it for 0.35 s, and then turns
+  its way. His heading changes at no other time. The player's orders move only the rat.
+- Only tested: how hard reeds and eddies pull, his hunger, which way each urge points, and how his
+  heading and the urge that he follows move him. A page test reads his pupils, frame by frame, before
+  turns both ways for reeds, eddies and ears.
 
-The rest is only tested: the waves and their warning, the timing of the leap, the rivals, and that a
-scripted player wins each crossing on at least one of ten rivers. Page tests play with keys, buttons
-and touch, and read back the eyes, the gauges, the standings, the wheel and the list. No test listens
-to the sound.
+**A repeated trick weakens until it has been rested.**
+- Proved: each trick starts a race with 100 points. A use takes 25, or all that's left, and leaves the
+  other tricks alone. He ignores it at 30 or less, and otherwise it pulls as hard as it was, and no
+  harder. Until he lands, every tick rests each trick that isn't done in it. Nothing comes back in the
+  first 1.5 s, then a point comes each tenth of a second, and all have by 11.5 s. A trick is done only
+  on the player's order, and at most once for each.
+- Only tested: that the rat gets there to do it, and how fast its pull fades.
+
+**The calendar lists all twelve animals exactly once, in the order they reached shore.**
+- Proved: an animal is written down in the first tick that finds it ashore, after all who came before,
+  and is never moved. Those in the same tick keep the order of the old tale. There's a calendar just
+  when all twelve are written down.
+- Only tested: deciding that one is ashore, and that they all get there, on generated rivers with
+  random keys. A page test reads back the wheel and the list.
+
+**There's one leap.**
+- Proved: only a rat who's riding, and not clinging, can leap. He doesn't leap by himself before the
+  ox lands. No method that changes a race, even one that's added later, puts him back on the ox or
+  aims his leap again.
+- Only tested: when the leap opens, how far it goes, and when it beats the ox.
+
+**Each crossing keeps your best result.**
+- Proved: a result replaces its crossing's best just if it has a better place, or the same place in
+  less time. The other crossings' bests stay as they were.
+- Only tested: that the page enters it under the right crossing, and still has it after a reload.
+
+**Each crossing is harder than the last.**
+- Proved: in the table of crossings, each has a smaller gap between waves and less time for its rivals.
+- Only tested: that a race on it does meet more waves and faster rivals, and that a scripted player
+  wins each on at least one of ten rivers.
+
+The rest is only tested: the waves and their warning, the rivals, the standings, the gauges, and each
+trick's keys, button and touch. No test listens to the sound, checks which picture is in his thought
+bubble, or takes the focus from a window that stays in sight.
 
 ## Where the brief was silent
 
-- In a tie between urges, his own opinions beat the rat's. A new trick replaces the last one.
+- In a tie between urges, his own opinions beat the rat's. A new trick replaces the last one, unless
+  he ignores it.
 - Animals who land in the same 5 ms tick keep the order of the old tale.
 - First place gets 2020, which was a Year of the Rat. "Born in" goes by the year alone, so it's a year
   out for someone who was born before that year's lunar New Year.

@@ -19,6 +19,8 @@ test "his pupils show every turn for 0.35 s before it, whether it's for reeds, a
   set_time_limit(240s)
   tab = start_race()
   var looks = List<Look>(), angle = 0.0, irises = Map<Text, Text?>()
+
+  // The river has to offer all of these. If a change to it hides one, tug at other times.
   var unseen: List<(Text, Int)> = [
     ("Eat reeds", 28),
     ("Eat reeds", -28),

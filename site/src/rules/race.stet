@@ -161,6 +161,7 @@ fn Race.record_arrivals(edit self) -> List<Event> {
 
   var events = List<Event>()
   for checked, animal in Animal.all {
+    // Nobody moves while they're being written down.
     invariant identical(self, Race { ..old self, arrivals: @arrivals })
     invariant every other: Animal {
       is_found = Int(other) < checked and (old self).is_ashore(other)
