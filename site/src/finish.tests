@@ -124,6 +124,28 @@ test "a result is kept as the best for its own crossing, even after a reload" {
   expect tab.texts(css(".choice small")) == expected
 }
 
+// The rat's place and time, in the words of the first screen.
+fn as_a_best(tab: BrowserTab) -> Text {
+  "Best: {tab.texts(css(".place"))[0]} in {tab.texts(css(".clock"))[0]}"
+}
+
+test "a result is kept even if the player doesn't wait for the stragglers" {
+  set_time_limit(240s)
+  tab = near_the_shore()
+  wait_until(() => tab.is_visible("Leap now!"))
+  tab.press("space")
+  wait_until(() => tab.count(css(".rat.is-cheering")) == 1)
+  best = as_a_best(tab)
+  if each(true, false) {
+    tab.reload()
+  } else {
+    tab.press("escape")
+    tab.click("Start over")
+  }
+
+  expect tab.texts(css(".choice.at-dawn small")) == [best]
+}
+
 test "a poor result spoils none of the bests, even those that another tab saved meanwhile" {
   set_time_limit(240s)
   tab = near_the_shore()
