@@ -164,6 +164,7 @@ test "the calendar is shown even if the result can't be saved" {
   tab.set_storage_full(true)
   wait_until(() => tab.is_visible("Race again"))
   expect tab.count(css(".results li")) == 12
+  expect tab.is_visible("Your changes couldn't be saved on this device.")
 }
 
 test "racing again keeps the crossing" {

@@ -75,6 +75,7 @@ pub fn leap() {
 fn tick() {
   was_wave_near = @race.is_wave_near()
   for event in @race.tick() {
+    if event == :landed(:rat) { save_result() }
     sound.play(sound.tune_for(event))
     if event is not :landed(_) { @latest = (event, @race.clock_ms) }
   }
@@ -83,7 +84,8 @@ fn tick() {
 }
 
 fn save_result() {
-  (crossing, finish) = (@race.crossing, rats_finish(@calendar else return))
+  crossing = @race.crossing
+  finish = rats_finish(@race.arrivals) else panic("the rat has landed")
   @saved.change(it => it.enter(crossing, finish))
 }
 
@@ -110,7 +112,6 @@ task run_race {
     }
   }
 
-  save_result()
   await sleep(1s)
   @phase = :finished
 }

@@ -1,6 +1,6 @@
 // The player's best result on each crossing.
 import json { Json }
-import ./calendar { Arrival, Calendar }
+import ./calendar { Arrival, Arrivals }
 import ./river { Crossing }
 
 // This counts from 0.
@@ -9,11 +9,15 @@ type Place = Int where 0 <= it < 12
 pub data Finish { place: Place, ms: Int }
 pub Finish is Json
 
-pub fn rats_finish(calendar: Calendar) -> Finish {
-  claim calendar.places[result.place] == Arrival { animal: :rat, at_ms: result.ms }
+// His result is settled as soon as he's ashore, whoever is still swimming.
+pub fn rats_finish(arrivals: Arrivals) -> Finish? {
+  claim (result is not none) == arrivals.has(:rat)
+  claim if result is some(finish) {
+    arrivals.list[finish.place] == Arrival { animal: :rat, at_ms: finish.ms }
+  }
 
-  place = calendar.place_of(:rat)
-  Finish { place, ms: calendar.places[place].at_ms }
+  place = try arrivals.place_of(:rat)
+  Finish { place, ms: arrivals.list[place].at_ms }
 }
 
 // The keys are the crossings' names.
