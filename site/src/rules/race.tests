@@ -138,6 +138,15 @@ test "the rat beats the ox only by a leap that's neither early nor late" {
   expect (result.place_of(:rat) < result.place_of(:ox)) == beats_ox
 }
 
+test "a rat who's first over the shoreline keeps that place while he comes down" {
+  var race = on_open_water()
+  _ = tick_until_ox_at(edit race, shore_y - 175.0)
+  expect race.leap()
+  while race.rat.position(race.ox).y < shore_y { _ = race.tick() }
+  expect race.rat is :leaping(_) and not race.ox.is_ashore()
+  expect race.standings().find(:rat) == calendar_of(play(race, :idle)).place_of(:rat)
+}
+
 test "a rat who has leapt takes no more orders, in the air, in the water or ashore" (trick: Trick) {
   var race = on_open_water(), has_paddled = false
   _ = tick_until_ox_at(edit race, shore_y - 600.0)
