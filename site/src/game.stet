@@ -18,8 +18,8 @@ live saved = storage.slot("records", Records {})
 
 pub fn best(crossing: Crossing) -> Finish? { @saved.value.best(crossing) }
 
-// From the moment that the rat is ashore, no way of leaving can lose his result: it's already saved,
-// or a better one is, or the player has been told that the browser wouldn't save it.
+// From the moment that the rat is ashore, no way of leaving can lose his result: it's already
+// saved, or a better one is, or the player has been told that the browser wouldn't save it.
 tested claim if @race.arrivals.place_of(:rat) is some(place) and not @saved.has_failed {
   best(@race.crossing) is some(kept)
     and (kept.place, kept.ms) <= (place, @race.arrivals.list[place].at_ms)

@@ -101,9 +101,9 @@ pub fn Race.is_wave_near(self) -> Bool {
 // Lets one tick pass, and returns what happened in it.
 pub fn Race.tick(edit self) -> List<Event> {
   // An animal is written down in the very tick when it reaches the shore, after all who came
-  // before.
+  // before. There's one line for all twelve, whether they swim, fly or leap over it.
   claim every animal: Animal {
-    @arrivals.has(animal) == ((old self).arrivals.has(animal) or @is_ashore(animal))
+    @arrivals.has(animal) == ((old self).arrivals.has(animal) or @distance(animal) >= shore_y)
   }
 
   claim @clock_ms == old @clock_ms + 5 and @arrivals.continues(old @arrivals, @clock_ms)
@@ -210,16 +210,17 @@ fn Race.ride(edit self) -> Event? {
   if @ox.feel(trick) { :heeded(trick) } else { :ignored(trick) }
 }
 
-// How far across an animal is, from 0 to 1.
-pub fn Race.progress(self, animal: Animal) -> F64 {
-  y = match animal {
+// How far an animal has come, as it's drawn on the river.
+fn Race.distance(self, animal: Animal) -> F64 {
+  match animal {
     :rat => @rat.position(@ox).y
     :ox => @ox.mouth().y
     else => @rivals.first_where(rival => rival.animal == animal)?.at.y else panic("no such rival")
   }
-
-  (y / shore_y).clamp(0.0, 1.0)
 }
+
+// How far across an animal is, from 0 to 1.
+pub fn Race.progress(self, animal: Animal) -> F64 { (@distance(animal) / shore_y).clamp(0.0, 1.0) }
 
 // Everyone in their order so far: those ashore, and then the rest by how far they've come.
 pub fn Race.standings(self) -> List<Animal> {

@@ -25,7 +25,7 @@ test "the calendar agrees with a judge who watches the shoreline, whatever the p
 
     var touching = race.rivals.filter(rival => rival.at.y >= 8_200.0).map(rival => rival.animal)
     if race.ox.at.y + 90.0 >= 8_200.0 { touching.insert(0, :ox) }
-    if race.rat is :ashore(at) and at.y >= 8_200.0 { touching.insert(0, :rat) }
+    if race.rat.position(race.ox).y >= 8_200.0 { touching.insert(0, :rat) }
     for animal in touching {
       if not seen.any(entry => entry.0 == animal) { seen.push((animal, race.clock_ms)) }
     }
