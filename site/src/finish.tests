@@ -116,6 +116,7 @@ test "a result is kept as the best for its own crossing, even after a reload" {
   tab.click("Start the race")
   wait(60s)
   wait_until(() => tab.is_visible("Race again"))
+  expect tab.count(css(".rat.is-cheering")) == 1
   best = "Best: 12th in {tab.texts(css(".yours .time"))[0]}"
   expected = ["Few waves, sleepy rivals", "Choppy, and a real race", best]
   tab.click("Choose a crossing")

@@ -100,7 +100,9 @@ task run_race {
   run while @phase == :racing
 
   var last_frame = await Window.next_frame(), owed_ms = 0.0
-  while @calendar is none {
+
+  // A rat who comes last completes the calendar in midair, and still has to come down.
+  while @calendar is none or @race.rat is :leaping(_) {
     now = await Window.next_frame()
 
     // A long gap between frames counts as a short one, so that a stall can't lose the race.

@@ -44,13 +44,7 @@ pub fn Race.new(crossing: Crossing, seed: Int) -> Race {
   Race { crossing, river: River.generate(crossing, edit rng), rivals: line_up(crossing, edit rng) }
 }
 
-pub fn Race.is_ashore(self, animal: Animal) -> Bool {
-  match animal {
-    :rat => @rat is :ashore(_)
-    :ox => @ox.is_ashore()
-    else => @rivals.any(rival => rival.animal == animal and rival.is_ashore())
-  }
-}
+pub fn Race.is_ashore(self, animal: Animal) -> Bool { @distance(animal) >= shore_y }
 
 pub fn Race.has_footing(self) -> Bool { @rat is :riding(on_back) and not on_back.is_clinging() }
 

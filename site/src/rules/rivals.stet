@@ -43,8 +43,6 @@ pub fn line_up(crossing: Crossing, edit rng: random.Rng) -> List<Rival> {
   })
 }
 
-pub fn Rival.is_ashore(self) -> Bool { @at.y >= shore_y }
-
 pub fn Rival.swim(edit self, clock_ms: Int, ox_at: Point) {
   x = @at.x + per_tick(4.0 * (@clear_of(ox_at) - @at.x).clamp(-90.0, 90.0))
   @at = Point { x, y: shore_y * @share_crossed(clock_ms) }

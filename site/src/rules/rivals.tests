@@ -10,7 +10,7 @@ test "a rival only goes forward, and touches the shore just when it's due" (seed
       before = rival.at.y
       rival.swim(clock_ms, Point {})
       expect before <= rival.at.y
-      expect rival.is_ashore() == (clock_ms >= rival.lands_at_ms)
+      expect (rival.at.y >= shore_y) == (clock_ms >= rival.lands_at_ms)
     }
   }
 }
