@@ -5,7 +5,7 @@ import ./mind { Side }
 import ./ox { Ox }
 import ./rat { Leap, Rat }
 import ./rider { Rider, spot }
-import ./rivals { Rival, line_up }
+import ./rivals { Rival, has_all_ten, line_up }
 import ./river { Crossing, River, shore_y }
 import ./tricks { Trick }
 import ./units { tick_ms }
@@ -31,6 +31,7 @@ pub type Race {
 }
   claim every arrival in @arrivals.list { arrival.at_ms <= @clock_ms }
   claim @arrivals.keeps_the_tale_in_ties()
+  claim has_all_ten(@rivals)
   // There's no way back onto the ox or into the air, so there's no second leap.
   claim every method { (old @rat).may_become(@rat) }
   // The player's orders move only the rat. The ox's mind, his tricks and all else wait for a tick.
@@ -206,6 +207,8 @@ fn Race.ride(edit self) -> Event? {
 
 // How far an animal has come, as it's drawn on the river.
 fn Race.distance(self, animal: Animal) -> F64 {
+  claim never panics
+
   match animal {
     :rat => @rat.position(@ox).y
     :ox => @ox.mouth().y

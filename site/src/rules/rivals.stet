@@ -33,7 +33,16 @@ const luck_ms = 3_000
 
 pub data Rival { key animal: Animal, lane: F64, pace: Pace, lands_at_ms: Int, at: Point }
 
+// A race that left one out could never have a calendar.
+pub spec fn has_all_ten(rivals: [Rival]) -> Bool {
+  every animal: Animal {
+    animal is :rat | :ox or rivals.any(rival => rival.animal == animal)
+  }
+}
+
 pub fn line_up(crossing: Crossing, edit rng: random.Rng) -> List<Rival> {
+  claim has_all_ten(result)
+
   entrants.map(entrant => Rival {
     animal: entrant.animal,
     lane: entrant.lane,
