@@ -29,3 +29,24 @@ test "a touch on a horn is no tug at the ear below it" {
   set_time_limit(120s)
   expect tricks_done_for_touch(start_race(), 88.0, -14.0) == [Trick.horns]
 }
+
+// Points of each part as it's drawn, from its tip to its root. A gauge shows only four uses.
+const ear = [(118.0, 24.0), (100.0, 14.0), (66.0, 28.0)]
+const horn = [(105.0, -68.0), (108.0, -22.0), (64.0, 6.0)]
+const tail = [(0.0, -298.0), (0.0, -260.0), (0.0, -215.0)]
+
+test "every part takes a touch along its whole length, whichever way he has turned" {
+  set_time_limit(240s)
+  (trick, points, mirror) = each(
+    (Trick.left_ear, ear, -1.0),
+    (Trick.right_ear, ear, 1.0),
+    (Trick.tail, tail, 1.0),
+    (Trick.horns, horn, -1.0),
+    (Trick.horns, horn, 1.0),
+  )
+  tab = start_race()
+  tab.press(each("left", "right"))
+  wait(850ms)
+  expect rotation(tab, ".ox").abs() == 28.0
+  for (x, y) in points { expect tricks_done_for_touch(tab, mirror * x, y) == [trick] }
+}
