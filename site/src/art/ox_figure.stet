@@ -3,6 +3,9 @@
 import ../rules/mind { Urge, Wish }
 import ./svg { BothSides }
 
+// The edge of a horn that faces the ear, from its tip to its root.
+pub const under_horn = "104-72C136-24 100 12 48 14"
+
 pub view LowParts(is_dashing: Bool) {
   <g class="hide" class.dashing={is_dashing}>
     <BothSides>
@@ -45,7 +48,7 @@ pub view Ears() {
 pub view Head(gaze: Wish, is_chewing: Bool = false) {
   <g class="hide">
     <BothSides>
-      <path fill="#fbefd0" d="M30-10C70-8 104-24 104-72C136-24 100 12 48 14z"/>
+      <path fill="#fbefd0" d="M30-10C70-8 104-24 {under_horn}z"/>
     </BothSides>
     <path d="M0-16C44-16 62 4 60 36Q58 62 40 80H-40Q-58 62-60 36C-62 4-44-16 0-16z"/>
     <path fill="#5d3a29" d="M-26-12Q0-24 26-12Q24 4 13 0Q8 14 0 4Q-8 14-13 0Q-24 4-26-12z"/>

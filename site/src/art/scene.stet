@@ -8,7 +8,7 @@ import ../rules/tricks { Trick }
 import ./banks
 import ./ox_figure
 import ./rat_figure { LandingRing, RatFigure }
-import ./svg { move_to }
+import ./svg { BothSides, move_to }
 import ./swimmers { Swimmer }
 import ./thoughts { Thought }
 import ./water
@@ -56,16 +56,32 @@ pub view Scene(race: Race, news: Event?, on.touch: Trick) {
         at={race.rat.position(race.ox)}
         is_working={news is some(:heeded(_) | :ignored(_))}
       />
-      for trick in Trick.all {
-        <circle
-          class="spot at-{trick.name}"
-          r="52"
-          transform={move_to(race.ox.point_on_body(spot(trick)))}
-          on.pointerdown={if event.button == 0 { on.touch(trick) }}
-        />
-      }
+      <TouchSpots ox={race.ox} on.touch={on.touch(value)}/>
     </g>
   </svg>
+}
+
+// Each trick has a circle that's wide enough for a finger. The horns and the tail reach beyond
+// theirs, and the horns lie over the ears', so those two also have shapes on top.
+view TouchSpots(ox: Ox, on.touch: Trick) {
+  fn touch(event: PointerEvent, trick: Trick) {
+    if event.button == 0 { on.touch(trick) }
+  }
+
+  for trick in Trick.all {
+    <circle
+      class="spot at-{trick.name}"
+      r="52"
+      transform={move_to(ox.point_on_body(spot(trick)))}
+      on.pointerdown={touch(event, trick)}
+    />
+  }
+  <g class="spot" transform={pose(ox)}>
+    <BothSides>
+      <path d="M0-72L{ox_figure.under_horn}H0z" on.pointerdown={touch(event, :horns)}/>
+    </BothSides>
+    <circle cy="-280" r="40" on.pointerdown={touch(event, :tail)}/>
+  </g>
 }
 
 // Getting across is his usual thought, and isn't worth a bubble.
