@@ -26,6 +26,14 @@ test "a key, the button and leaving the tab each hold the race until the player 
   expect gauge(tab, ".for-tail") == 100
 }
 
+test "the race stays paused if Escape is held a little too long" {
+  tab = start_race()
+  tab.key_down("escape")
+  tab.key_repeat("escape")
+  tab.key_up("escape")
+  expect tab.is_visible("Swim on")
+}
+
 test "Space doesn't press the button that was last clicked" {
   tab = start_race()
   tab.click("Pause")
