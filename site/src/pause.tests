@@ -34,6 +34,29 @@ test "the race stays paused if Escape is held a little too long" {
   expect tab.is_visible("Swim on")
 }
 
+// Whether the first screen and the pause are shown, after a key is held with the focus on `button`.
+fn shown_after_holding(key: Str, repeats: Int, button: Str) -> List<Bool> {
+  tab = start_race()
+  if button is "Swim on" | "Start over" { tab.click("Pause") }
+  tab.focus(button)
+  tab.key_down(key)
+  for _ in 0..repeats { tab.key_repeat(key) }
+  tab.key_up(key)
+  shown = ["Start the race", "Swim on"].map(label => tab.is_visible(label))
+
+  // The next tab has to find a Mute button.
+  tab.store(:local, "sound", none)
+  tab.close()
+  shown
+}
+
+test "a held key does just what one press does, in the race and in the pause" {
+  set_time_limit(120s)
+  key = each("escape", "p", "enter", "space")
+  button = each("Tail", "Pause", "Swim on", "Start over")
+  expect shown_after_holding(key, each(1, 2), button) == shown_after_holding(key, 0, button)
+}
+
 test "Space doesn't press the button that was last clicked" {
   tab = start_race()
   tab.click("Pause")
