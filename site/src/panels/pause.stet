@@ -4,7 +4,13 @@ import ../game
 import ./welcome { HowToPlay }
 
 pub view Paused() {
-  <dialog.Dialog class="paper" aria-label="Paused" on.close={game.start()}>
+  // The Escape that opened the dialog may still be down, and mustn't close it again.
+  <dialog.Dialog
+    class="paper"
+    aria-label="Paused"
+    on.close={game.start()}
+    on.keydown.escape={if event.repeat { event.prevent_default() }}
+  >
     <div class="stack">
       <h2>"The river can wait"</h2>
       <HowToPlay/>
