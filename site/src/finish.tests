@@ -1,17 +1,9 @@
 import test_tabs { BrowserTab, css, wait }
-import ./reading { open_muted, percent, position, start_race, wait_until }
+import ./reading { near_the_shore, open_muted, percent, position, start_race, wait_until }
 import ./rules/zodiac { Animal }
 import ./words { ordinal }
 
 with test_tabs
-
-fn near_the_shore() -> BrowserTab {
-  tab = start_race()
-  tab.set_frame_rate(10)
-  wait(50s)
-  wait_until(() => not tab.is_disabled("Leap"))
-  tab
-}
 
 test "the place, the clock and the map agree with the river" {
   tab = start_race()

@@ -16,6 +16,14 @@ pub fn start_race() -> BrowserTab {
   tab
 }
 
+pub fn near_the_shore() -> BrowserTab {
+  tab = start_race()
+  tab.set_frame_rate(10)
+  wait(50s)
+  wait_until(() => not tab.is_disabled("Leap"))
+  tab
+}
+
 // This looks five times a second, which is far cheaper than `becomes_true` over a whole race.
 pub fn wait_until(condition: fn() -> Bool) {
   for _ in 0..600 {
