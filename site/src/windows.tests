@@ -3,11 +3,32 @@ import ./reading { near_the_shore, position, wait_until }
 
 with test_tabs
 
-test "nothing hides the ring as it nears the sand" {
+// Phones held either way, tablets, and windows from half of a small screen to all of a large one.
+fn windows() -> List<(Int, Int)> {
+  var sizes = List<(Int, Int)>()
+  for (short, long) in [(320, 568), (360, 700), (390, 844), (768, 1_024)] {
+    sizes.extend([(short, long), (long, short)])
+  }
+
+  for width in [680, 900, 1_000, 1_900] {
+    for height in 520..=1_000 by 80 { sizes.push((width, height)) }
+  }
+
+  sizes
+}
+
+test "in any window, nothing hides the ox or the ring as it nears the sand" {
   set_time_limit(400s)
   tab = near_the_shore()
   wait_until(() => position(tab, ".landing").y > position(tab, ".far-bank").y - 60.0)
   expect tab.is_visible("Get to the horns, and wait for the ring to reach the sand…")
-  tab.resize(900, 750)
-  expect not tab.bounding_box(css(".hint p")).overlaps(tab.bounding_box(css(".landing ellipse")))
+  var spoiled = List<(Int, Int)>()
+  for (width, height) in windows() {
+    tab.resize(width, height)
+    watched = tab.bounding_boxes(css(".landing ellipse, .ox"))
+    panels = tab.bounding_boxes(css(".hint p, .opinions, button"))
+    if panels.any(panel => watched.any(it => it.overlaps(panel))) { spoiled.push((width, height)) }
+  }
+
+  expect spoiled == []
 }
