@@ -75,9 +75,9 @@ kbd kbd { border: none; border-radius: 0.25rem; font-weight: 700; color: var(--p
 .corner { position: absolute; inset: var(--margin) var(--margin) auto auto; display: flex; gap: 0.5rem; }
 .paused .scene * { animation-play-state: paused !important; }
 
-/* In a narrow window, the hint goes above the panels. */
+/* In a narrow window, the hint goes above the buttons, clear of the ox's way and the leap's ring. */
 @media (max-width: 980px) {
-  .hint { position: absolute; inset: auto 0 calc(100% + 0.6rem); }
+  .hint { position: absolute; inset: auto 0 calc(100% + 0.6rem) 58%; }
   .hint p { font-size: 1rem; }
 }
 
@@ -86,6 +86,7 @@ kbd kbd { border: none; border-radius: 0.25rem; font-weight: 700; color: var(--p
   :root { --margin: 0.5rem; }
   .game { grid-template-rows: minmax(0, 1fr) 13rem; }
   .dashboard { flex-direction: column; align-items: stretch; gap: 0.5rem; --panel-width: auto; }
+  .hint { left: 0; }
 }
 
 /* A phone on its side has room for the hint only in a top corner. */
