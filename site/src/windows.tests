@@ -32,3 +32,11 @@ test "in any window, nothing hides the ox or the ring as it nears the sand" {
 
   expect spoiled == []
 }
+
+test "the calendar's list fits a small phone" {
+  set_time_limit(400s)
+  tab = near_the_shore()
+  wait_until(() => tab.is_visible("Race again"))
+  tab.resize(320, 568)
+  expect not tab.overflows_horizontally(css(".results"))
+}
