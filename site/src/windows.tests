@@ -33,10 +33,17 @@ test "in any window, nothing hides the ox or the ring as it nears the sand" {
   expect spoiled == []
 }
 
-test "the calendar's list fits a small phone" {
+test "in any window, the whole calendar stays on its paper" {
   set_time_limit(400s)
   tab = near_the_shore()
   wait_until(() => tab.is_visible("Race again"))
-  tab.resize(320, 568)
-  expect not tab.overflows_horizontally(css(".results"))
+  var spoiled = List<(Int, Int)>()
+  for (width, height) in windows() {
+    tab.resize(width, height)
+    if tab.overflows_horizontally(css(".results, .results :is(.scroll, .stack, ol)")) {
+      spoiled.push((width, height))
+    }
+  }
+
+  expect spoiled == []
 }
