@@ -44,3 +44,7 @@ input { width: 4.4rem; }
   .scroll { grid-template-columns: minmax(0, 1fr); gap: 0.75rem; max-width: 28rem; padding: 0.75rem; --portrait-size: 1.5rem; }
   h1 { font-size: 1.7rem; }
 }
+
+@media (max-width: 370px) {
+  ol { grid: none; }
+}
