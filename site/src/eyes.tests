@@ -66,3 +66,32 @@ test "his pupils move on the screen while his head is still" {
   expect rotation(tab, ".ox") == 0.0 and tab.is_visible(css(".ox .pupils"))
   expect (tab.bounding_box(css(".ox .pupils")).x - before.x) * shift > 5.0
 }
+
+test "his thought bubble has the picture of the urge that he's looking at" {
+  set_time_limit(240s)
+
+  // How the outline of each picture begins: wheat, a spiral, three arrows and two chevrons.
+  outlines = Map.of(
+    [
+      ("Eat reeds", "M2 22 16 8"), ("Avoid eddy", "M14 11a2 2"), ("Veer left", "M17 7 7 17"),
+      ("Veer right", "M7 7l10 10"), ("Go straight", "M12 5v14M19 12"), ("Dash", "M7 6l5 5"),
+    ],
+    pair => pair,
+  )
+  tab = start_race()
+  var seen = Set<Text>()
+  for step in 0..240 {
+    if seen.size == outlines.size { break }
+    if step % 12 == 0 { tab.press(["left", "down", "right", "up"][step / 12 % 4]) }
+    wait(250ms)
+    urge = read_look(tab).urge
+    if outlines.get(urge) is some(start) {
+      expect tab.attribute(css(".thought .picture > :first-child"), "d")?.starts_with(start) == true
+      seen.add(urge)
+    } else {
+      expect tab.count(css(".thought")) == 0
+    }
+  }
+
+  expect seen.size == outlines.size
+}
