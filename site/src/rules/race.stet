@@ -41,6 +41,12 @@ pub fn Race.new(crossing: Crossing, seed: Int) -> Race {
   claim every trick: Trick { result.ox.tricks.power(trick) == 100 }
   claim result.has_footing() and result.arrivals.list.is_empty()
 
+  // The rat has no errand, and no pull on the ox, until the player gives an order.
+  claim result.errand() is none
+  claim every pull in result.ox.pulls(result.river) {
+    pull.wish.urge.is_his_own() or pull.strength == 0
+  }
+
   var rng = random.new(seed)
   Race { crossing, river: River.generate(crossing, edit rng), rivals: line_up(crossing, edit rng) }
 }
