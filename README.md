@@ -10,6 +10,20 @@ It's written in Stet, whose pages are experimental. It has been tried only in Ch
     stet test
     stet prove
 
+## Questions for the owner
+
+- **Has a leaping rat reached shore when he's over it?** Here he has, as the flying dragon has. Counting
+  him only when he comes down would cost him up to 0.3 s, and the standings would have to say so.
+- **Should a dead heat be split more finely?** Animals who land in the same 5 ms tick keep the order of
+  the old tale, so the rat wins every tie. In 2 of 300 races, that put a rival ahead of one who was due
+  a millisecond or two sooner. The alternative is to work out when, within the tick, each one crossed.
+- **What should the ox do while he can't make up his mind?** As long as his eyes keep moving, he stays
+  with the last urge that he took up, even if it's no longer the strongest. No claim limits how long.
+  In 300 races it lasted up to 1 s, and 1.6 s with random keys. He could instead hold each look for a
+  whole glance, but then his eyes would lag behind his urges.
+- **Should "Born in" ask for the day?** It goes by the year alone, so it tells someone born on 15
+  January 1990, before that lunar New Year, that they were a Horse and not a Snake.
+
 ## How to play
 
 Press a key or a button, or touch that part of the ox, and the rat runs there to do his trick.
@@ -50,11 +64,11 @@ rule out a panic. No proof covers what's drawn, the frame loop, or saving in the
 - Only tested: that the rat gets there to do it, and how fast its pull fades.
 
 **The calendar lists all twelve animals exactly once, in the order they reached shore.**
-- Proved: an animal is written down in the first tick that finds it ashore, after all who came before,
-  and is never moved. Those in the same tick keep the order of the old tale. There's a calendar just
-  when all twelve are written down.
-- Only tested: deciding that one is ashore, and that they all get there, on generated rivers with
-  random keys. A page test reads back the wheel and the list.
+- Proved: every race has all ten rivals. An animal is written down in the first tick that finds it at
+  or over the shoreline, after all who came before, and is never moved. Those in the same tick keep the
+  order of the old tale. There's a calendar just when all twelve are written down.
+- Only tested: how far each has come, and that they all get there, on generated rivers with random
+  keys. A page test reads back the wheel and the list.
 
 **There's one leap.**
 - Proved: only a rat who's riding, and not clinging, can leap. He doesn't leap by himself before the
@@ -65,24 +79,23 @@ rule out a panic. No proof covers what's drawn, the frame loop, or saving in the
 **Each crossing keeps your best result.**
 - Proved: a result replaces its crossing's best just if it has a better place, or the same place in
   less time. The other crossings' bests stay as they were.
-- Only tested: that the page enters it under the right crossing, and still has it after a reload.
+- Only tested: that the page enters it as soon as the rat is ashore, under the right crossing, and
+  still has it after a reload.
 
 **Each crossing is harder than the last.**
 - Proved: in the table of crossings, each has a smaller gap between waves and less time for its rivals.
 - Only tested: that a race on it does meet more waves and faster rivals, and that a scripted player
   wins each on at least one of ten rivers.
 
-The rest is only tested: the waves and their warning, the rivals, the standings, the gauges, and each
-trick's keys, button and touch. No test listens to the sound, checks which picture is in his thought
-bubble, or takes the focus from a window that stays in sight.
+The rest is only tested: the waves and their warning, the rivals, the standings, the gauges, his
+thought bubble, each trick's keys, button and touch, and the layout in windows from 320 pixels wide.
+No test listens to the sound, or takes the focus from a window that stays in sight.
 
 ## Where the brief was silent
 
 - In a tie between urges, his own opinions beat the rat's. A new trick replaces the last one, unless
   he ignores it.
-- Animals who land in the same 5 ms tick keep the order of the old tale.
-- First place gets 2020, which was a Year of the Rat. "Born in" goes by the year alone, so it's a year
-  out for someone who was born before that year's lunar New Year.
+- First place gets 2020, which was a Year of the Rat.
 - Rivals keep their own pace, and reeds, eddies and waves don't affect them.
 
 ## The code
