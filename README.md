@@ -10,20 +10,6 @@ It's written in Stet, whose pages are experimental. It has been tried only in Ch
     stet test
     stet prove
 
-## Questions for the owner
-
-- **Has a leaping rat reached shore when he's over it?** Here he has, as the flying dragon has. Counting
-  him only when he comes down would cost him up to 0.3 s, and the standings would have to say so.
-- **Should a dead heat be split more finely?** Animals who land in the same 5 ms tick keep the order of
-  the old tale, so the rat wins every tie. In 2 of 300 races, that put a rival ahead of one who was due
-  a millisecond or two sooner. The alternative is to work out when, within the tick, each one crossed.
-- **What should the ox do while he can't make up his mind?** As long as his eyes keep moving, he stays
-  with the last urge that he took up, even if it's no longer the strongest. No claim limits how long.
-  In 300 races it lasted up to 1 s, and 1.6 s with random keys. He could instead hold each look for a
-  whole glance, but then his eyes would lag behind his urges.
-- **Should "Born in" ask for the day?** It goes by the year alone, so it tells someone born on 15
-  January 1990, before that lunar New Year, that they were a Horse and not a Snake.
-
 ## How to play
 
 Press a key or a button, or touch that part of the ox, and the rat runs there to do his trick.
@@ -47,7 +33,9 @@ The proofs are about the code in site/src/rules. They reach `Race.tick`, `Race.s
 `Race.leap`, which are all that the page can do to a race. They cover calls that return, so they don't
 rule out a panic. No proof covers what's drawn, the frame loop, or saving in the browser.
 
-**The ox follows his strongest urge, and his eyes show it before he turns.**
+**The ox follows his strongest urge, and his eyes show it before he turns.** His eyes never lag behind
+that urge. While they keep moving, he holds his heading and stays with the last urge that he took up,
+for however long that is.
 - Proved: in every tick until he lands, his gaze goes to an urge that no other beats, and his own
   opinions win a tie with the rat. He takes it up once he has looked at it for 0.35 s, and then turns
   its way. His heading changes at no other time. The player's orders move only the rat.
@@ -63,10 +51,11 @@ rule out a panic. No proof covers what's drawn, the frame loop, or saving in the
   on the player's order, and at most once for each.
 - Only tested: that the rat gets there to do it, and how fast its pull fades.
 
-**The calendar lists all twelve animals exactly once, in the order they reached shore.**
+**The calendar lists all twelve animals exactly once, in the order they reached shore.** A leaping
+rat has reached shore as soon as he's over the shoreline.
 - Proved: every race has all ten rivals. An animal is written down in the first tick that finds it at
-  or over the shoreline, after all who came before, and is never moved. Those in the same tick keep the
-  order of the old tale. There's a calendar just when all twelve are written down.
+  or over the shoreline, after all who came before, and is never moved. Those who land in the same 5 ms
+  tick keep the order of the old tale. There's a calendar just when all twelve are written down.
 - Only tested: how far each has come, and that they all get there, on generated rivers with random
   keys. A page test reads back the wheel and the list.
 
