@@ -18,10 +18,14 @@ pub fn start_race() -> BrowserTab {
 
 pub fn near_the_shore() -> BrowserTab {
   tab = start_race()
+  wait_for_the_leap(tab)
+  tab
+}
+
+pub fn wait_for_the_leap(tab: BrowserTab) {
   tab.set_frame_rate(10)
   wait(50s)
   wait_until(() => not tab.is_disabled("Leap"))
-  tab
 }
 
 // This looks five times a second, which is far cheaper than `becomes_true` over a whole race.

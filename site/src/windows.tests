@@ -1,5 +1,7 @@
-import test_tabs { css }
-import ./reading { near_the_shore, position, wait_until }
+import test_tabs { BoundingBox, BrowserTab, css, wait }
+import ./reading { near_the_shore, position, start_race, wait_for_the_leap, wait_until }
+import ./rules/ox { muzzle_length }
+import ./rules/river { shore_y }
 
 with test_tabs
 
@@ -15,6 +17,60 @@ fn windows() -> List<(Int, Int)> {
   }
 
   sizes
+}
+
+// All that lies over the river during a race.
+const any_panel = ".hint p, .opinions, button, .standings p, .course, .marker"
+
+fn contains(outer: BoundingBox, inner: BoundingBox) -> Bool {
+  outer.x <= inner.x
+    and inner.x + inner.width <= outer.x + outer.width
+    and outer.y <= inner.y
+    and inner.y + inner.height <= outer.y + outer.height
+}
+
+// Whether these and the panels are all on the screen, with no panel over any of these.
+fn are_in_sight(tab: BrowserTab, watched: [BoundingBox]) -> Bool {
+  window = tab.bounding_box(css(".game"))
+  panels = tab.bounding_boxes(css(any_panel))
+  panels.all(panel => contains(window, panel))
+    and watched.all(it => contains(window, it) and not panels.any(panel => panel.overlaps(it)))
+}
+
+test "the ring and a dashing ox stay in sight until he lands, and no button moves" {
+  set_time_limit(600s)
+  cases: List<(Text, List<(Int, Int)>)> = [
+    ("left", [(680, 600), (320, 568)]),
+    ("right", [(800, 600), (768, 1_024), (568, 320), (320, 568)]),
+    ("down", [(1_000, 520), (680, 520), (900, 750)]),
+  ]
+  (second_key, sizes) = each(cases)
+  tab = start_race()
+  buttons_at_start = sizes.map(((width, height)) => {
+    tab.resize(width, height)
+    tab.bounding_boxes(css("button"))
+  })
+
+  wait_for_the_leap(tab)
+  tab.press("up")
+  var spoiled = Set<(Int, Int)>(), tenths = 0
+  while position(tab, ".ox").y + muzzle_length < shore_y {
+    if tenths == 6 { tab.press(second_key) }
+    for i, (width, height) in sizes {
+      tab.resize(width, height)
+      expect tab.bounding_boxes(css("button")) == buttons_at_start[i]
+      expect tab.is_visible(css(".hint p")) and tab.count(css(".gauge")) == 8
+      expect width == 320 or tab.is_visible("The ox wants to…")
+      watched = tab.bounding_boxes(css(".landing, .scene :is(.ox, .wet, .tail)"))
+      if not are_in_sight(tab, watched) { spoiled.add((width, height)) }
+    }
+
+    expect tab.is_visible(css(".landing ellipse"))
+    wait(100ms)
+    tenths += 1
+  }
+
+  expect tenths > 20 and spoiled == Set()
 }
 
 test "in any window, nothing hides the ox or the ring as it nears the sand" {
