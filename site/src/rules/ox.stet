@@ -14,6 +14,9 @@ const dashing_speed = 250.0
 const sideways_speed = 195.0
 const swift_boost = 110.0
 
+// The last thousandth is room for rounding.
+pub const top_speed = dashing_speed + swift_boost + 0.001
+
 pub type Ox {
   pub readonly at: Point = Point {},
   pub readonly speed: F64 = 0.0,
@@ -22,6 +25,8 @@ pub type Ox {
   nudge: Nudge = Nudge {},
   hungry_ms: Int = 0,
 }
+  // A leap's length goes by his speed, and the page leaves room for the longest.
+  claim -0.001 <= @speed <= top_speed
 
 pub fn Ox.new() -> Ox { Ox {} }
 
@@ -114,6 +119,8 @@ pub spec fn Ox.has_felt(self, trick: Trick, before: Ox) -> Bool {
 }
 
 fn Ox.wanted_speed(self, river: River) -> F64 {
+  claim 0.0 <= result <= dashing_speed + swift_boost
+
   if @is_eating(river) { return 0.0 }
   own = if @mind.following.urge == :dash { dashing_speed } else { cruising_speed }
   if river.has(:eddy, @mouth()) { return own * 0.35 }
