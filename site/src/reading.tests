@@ -1,17 +1,19 @@
 // Helpers for page tests, which start a race and read the drawing back.
-import test_tabs { BrowserTab, css, open_tab, wait }
+import test_tabs { BrowserTab, css, open_blank_tab, wait }
 import ./rules/point { Point }
 
 // Sound would move a test to Chromium, where a whole race takes a minute.
-pub fn open_muted() -> BrowserTab {
-  tab = open_tab("/")
+pub fn open_muted(has_touch_screen: Bool = false) -> BrowserTab {
+  tab = open_blank_tab()
+  if has_touch_screen { tab.add_touch_screen() }
+  tab.visit("/")
   tab.set_frame_rate(20)
   tab.click("Mute")
   tab
 }
 
-pub fn start_race() -> BrowserTab {
-  tab = open_muted()
+pub fn start_race(has_touch_screen: Bool = false) -> BrowserTab {
+  tab = open_muted(has_touch_screen: has_touch_screen)
   tab.click("Start the race")
   tab
 }
