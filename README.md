@@ -65,6 +65,14 @@ rat has reached shore as soon as he's over the shoreline.
   aims his leap again.
 - Only tested: when the leap opens, how far it goes, and when it beats the ox.
 
+**Whenever you can leap, you can see the whole ring.** In every window from 320 by 568 or 568 by 320 up,
+no panel, button or hint lies over the ring or the ox, and no button moves during a race. Where they
+wouldn't fit between the panels, the river is drawn smaller. The pause's dialog does cover them.
+- Proved: the ox never passes the top speed that the tests leave room for.
+- Only tested: how far the ring reaches at that speed, for every heading and every step of the rat's
+  runs. That all of that reach is clear is tested in 138 windows, with a mouse and with a touch screen,
+  at the browser's usual text size. Three dashing finishes are also watched until he lands.
+
 **Each crossing keeps your best result.**
 - Proved: a result replaces its crossing's best just if it has a better place, or the same place in
   less time. The other crossings' bests stay as they were.
@@ -77,7 +85,7 @@ rat has reached shore as soon as he's over the shoreline.
   wins each on at least one of ten rivers.
 
 The rest is only tested: the waves and their warning, the rivals, the standings, the gauges, his
-thought bubble, each trick's keys, button and touch, and the layout in windows from 320 pixels wide.
+thought bubble, each trick's keys, button and touch, and the calendar's layout from 320 pixels wide.
 No test listens to the sound, or takes the focus from a window that stays in sight.
 
 ## Where the brief was silent

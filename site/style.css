@@ -21,11 +21,21 @@
 h1, h2 { font-family: var(--font-heading); }
 kbd kbd { border: none; border-radius: 0.25rem; font-weight: 700; color: var(--paper); background: var(--ink); }
 
+/* The ox and the leap's ring keep to a lane down the middle of the scene, 360 wide for its 930 high.
+   The scene is as large as it can be with that lane between the dashboard's panels, or above them. */
 .game {
+  --lane-share: calc(360 / 930);
+  --pad-width: 21rem;
+  --dashboard-height: 9.75rem;
+  --fits-between: calc((100vw - 2 * (var(--margin) + var(--pad-width))) / var(--lane-share));
+  --fits-above: calc(100dvh - var(--margin) - var(--dashboard-height));
+  --scene-height: min(100dvh, max(var(--fits-between), var(--fits-above)));
+  --lane-width: calc(var(--scene-height) * var(--lane-share));
+
   position: fixed;
   inset: 0;
   display: grid;
-  grid-template: minmax(0, 1fr) / minmax(0, 1fr);
+  grid-template: var(--scene-height) / minmax(0, 1fr);
   overflow: hidden;
   color: var(--ink);
   background: linear-gradient(color-mix(in srgb, var(--sky) 32%, var(--water)), var(--water) 65%);
@@ -60,7 +70,13 @@ kbd kbd { border: none; border-radius: 0.25rem; font-weight: 700; color: var(--p
 .urge-eddy { --urge-color: #3560c0; }
 .urge-veer, .urge-steady, .urge-dash { --urge-color: var(--red); }
 
-.hint { flex: 1; padding: 0 1rem; text-align: center; pointer-events: none; }
+/* The hint goes above the buttons, beside the lane. */
+.hint {
+  position: absolute;
+  inset: auto 0 calc(100% + 0.5rem) calc(50% + var(--lane-width) / 2 + 0.5rem);
+  text-align: center;
+  pointer-events: none;
+}
 .hint p {
   display: inline-block;
   margin: 0;
@@ -75,24 +91,30 @@ kbd kbd { border: none; border-radius: 0.25rem; font-weight: 700; color: var(--p
 .corner { position: absolute; inset: var(--margin) var(--margin) auto auto; display: flex; gap: 0.5rem; }
 .paused .scene * { animation-play-state: paused !important; }
 
-/* In a narrow window, the hint goes above the buttons, clear of the ox's way and the leap's ring. */
 @media (max-width: 980px) {
-  .hint { position: absolute; inset: auto 0 calc(100% + 0.6rem) 58%; }
   .hint p { font-size: 1rem; }
 }
 
-/* On a phone, the panels get a strip of their own, so that they don't hide the river ahead. */
-@media (max-width: 660px) and (orientation: portrait) {
-  :root { --margin: 0.5rem; }
-  .game { grid-template-rows: minmax(0, 1fr) 13rem; }
-  .dashboard { flex-direction: column; align-items: stretch; gap: 0.5rem; --panel-width: auto; }
+/* An upright window has little room beside the lane, so the hint goes below it with the panels. */
+@media (orientation: portrait) {
+  .game { --dashboard-height: 12.5rem; --scene-height: var(--fits-above); }
   .hint { left: 0; }
 }
 
-/* A phone on its side has room for the hint only in a top corner. */
+/* On a phone, the panels are stacked, and the corner keeps clear of the ox's tail. */
+@media (max-width: 660px) and (orientation: portrait) {
+  :root { --margin: 0.5rem; }
+  .game { --dashboard-height: 15.5rem; }
+  .dashboard { flex-direction: column; align-items: stretch; gap: 0.5rem; --panel-width: auto; }
+  .hint p { padding: 0.3rem 0.8rem; font-size: 0.9rem; }
+  .corner { flex-direction: column-reverse; }
+}
+
+/* A phone on its side has room for the hint only in a top corner, beyond the ox's thought. */
 @media (max-height: 500px) and (orientation: landscape) {
   :root { --margin: 0.5rem; font-size: 75%; }
-  .hint { position: fixed; inset: 3.5rem 0 auto 62%; }
+  .game { --pad-width: clamp(18rem, 38vw, 21rem); }
+  .hint { position: fixed; inset: 3.5rem var(--margin) auto calc(50% + var(--lane-width) * 0.75); }
 }
 
 @media (pointer: coarse) {

@@ -13,7 +13,8 @@ import ./swimmers { Swimmer }
 import ./thoughts { Thought }
 import ./water
 
-// The view box is the least that's shown. A wider or taller window shows more river around it.
+// The view box is the least that's shown, and reaches just past the ring of the longest leap. A
+// wider or taller window shows more river around it.
 pub view Scene(race: Race, news: Event?, on.touch: Trick) {
   live top = min(race.ox.at.y - 350.0, shore_y - 580.0)
 
@@ -21,7 +22,7 @@ pub view Scene(race: Race, news: Event?, on.touch: Trick) {
 
   <svg
     class="scene"
-    viewBox="-310 0 620 900"
+    viewBox="-310 0 620 930"
     preserveAspectRatio="xMidYMin meet"
     role="img"
     aria-label="The river"

@@ -2,7 +2,7 @@
   display: grid;
   grid-template: ". tail leap" 1fr "left horns right" 1fr / 1fr 1fr 1fr;
   gap: 0.5rem;
-  width: var(--panel-width, 21rem);
+  width: var(--panel-width, var(--pad-width));
 }
 
 .for-tail { grid-area: tail; }
@@ -27,3 +27,10 @@ button:active { translate: 0 2px; }
 
 .worn { color: var(--red); --gauge-color: var(--red); }
 .leap.ready { background: var(--gold); }
+
+/* The smallest phones, on their sides, have a narrower pad. */
+@media (max-height: 500px) and (max-width: 660px) and (orientation: landscape) {
+  .pad { column-gap: 0.2rem; }
+  button { padding-inline: 0.1rem; }
+  .gauge { width: 88%; }
+}

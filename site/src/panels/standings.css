@@ -7,8 +7,9 @@
   pointer-events: none;
 }
 
-p { display: grid; min-width: 4.6rem; margin: 0; padding: 0.3rem 0.5rem; text-align: center; }
-.place { font: 700 1.9rem/1.1 var(--font-heading); color: var(--red); }
+/* This shrinks on a narrow phone, to keep clear of the ox's tail. */
+p { display: grid; min-width: 5.25em; margin: 0; padding: 0.35em 0.55em; font-size: min(1em, 3.4vw); text-align: center; }
+.place { font: 700 2.17em/1.1 var(--font-heading); color: var(--red); }
 .clock { font-variant-numeric: tabular-nums; }
 
 .course {
