@@ -160,6 +160,20 @@ test "the calendar is shown even if the result can't be saved" {
   expect tab.is_visible("Your changes couldn't be saved on this device.")
 }
 
+test "Stet's notice that a result wasn't saved doesn't lie over the next race, and isn't lost" {
+  set_time_limit(240s)
+  notice = "Your changes couldn't be saved on this device."
+  tab = near_the_shore()
+  tab.set_storage_full(true)
+  wait_until(() => tab.is_visible("Race again"))
+  expect tab.is_visible(notice)
+  tab.click("Race again")
+  wait(1s)
+  expect not tab.is_visible(notice)
+  tab.press("escape")
+  expect tab.is_visible(notice)
+}
+
 test "racing again keeps the crossing" {
   set_time_limit(240s)
   tab = open_muted()
