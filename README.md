@@ -67,7 +67,8 @@ rat has reached shore as soon as he's over the shoreline.
 
 **Whenever you can leap, you can see the whole ring.** In every window from 320 by 568 or 568 by 320 up,
 no panel, button or hint lies over the ring or the ox, and no button moves during a race. Where they
-wouldn't fit between the panels, the river is drawn smaller. The pause's dialog does cover them.
+wouldn't fit between the panels, the river is drawn smaller. The pause's dialog does cover them. A
+notice, such as that of a failed save, waits until you pause or are ashore.
 - Proved: the ox never passes the top speed that the tests leave room for.
 - Only tested: how far the ring reaches at that speed, for every heading and every step of the rat's
   runs. That all of that reach is clear is tested in 138 windows, with a mouse and with a touch screen,

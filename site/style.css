@@ -89,6 +89,10 @@ kbd kbd { border: none; border-radius: 0.25rem; font-weight: 700; color: var(--p
 .hint .urgent { background: var(--red); outline: 3px solid var(--gold); }
 
 .corner { position: absolute; inset: var(--margin) var(--margin) auto auto; display: flex; gap: 0.5rem; }
+
+/* Any notice of Stet's would lie over the ring or the buttons, so it waits for a pause or the shore. */
+:root:has(.game:not(.paused) .dashboard) #notices { display: none; }
+
 .paused .scene * { animation-play-state: paused !important; }
 
 @media (max-width: 980px) {
