@@ -1,0 +1,23 @@
+import test_tabs { BrowserTab, css }
+import ./reading { near_the_shore, wait_until }
+
+with test_tabs
+
+const warning = "A zodiac year begins at the lunar New Year, in late January or February. Born before it? Type the year before."
+
+fn at_the_calendar() -> BrowserTab {
+  tab = near_the_shore()
+  wait_until(() => tab.is_visible("Race again"))
+  tab
+}
+
+test "someone born in January 1990 is told to type 1989, and then gets the Snake's place" {
+  set_time_limit(240s)
+  tab = at_the_calendar()
+  expect tab.texts(css(".results li strong"))[5..7] == ["Horse", "Monkey"]
+  expect tab.is_visible("Type a year to see your new sign.") and tab.is_visible(warning)
+  tab.type("Born in", "1990")
+  expect tab.is_visible("You were a Horse. Now you're a Monkey!") and tab.is_visible(warning)
+  tab.type("Born in", "1989")
+  expect tab.is_visible("You were a Snake. Now you're a Horse!") and tab.is_visible(warning)
+}
