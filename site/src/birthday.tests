@@ -21,3 +21,29 @@ test "someone born in January 1990 is told to type 1989, and then gets the Snake
   tab.type("Born in", "1989")
   expect tab.is_visible("You were a Snake. Now you're a Horse!") and tab.is_visible(warning)
 }
+
+// What a screen reader says after the field's name.
+fn description(tab: BrowserTab) -> List<Text> {
+  ids = tab.attribute("Born in", "aria-describedby") else return []
+  ids.split(' ').list().flat_map(id => tab.texts(css("#{id}")))
+}
+
+test "whatever is typed, the warning describes the field, and a year gets its own place" {
+  set_time_limit(240s)
+  tab = at_the_calendar()
+  for no_year in ["", "1", "199", "-997", "year"] {
+    tab.type("Born in", no_year)
+    expect description(tab) == [warning]
+  }
+
+  // 1984 was a Year of the Rat.
+  names = tab.texts(css(".results li strong"))
+  signs = "Rat Ox Tiger Rabbit Dragon Snake Horse Goat Monkey Rooster Dog Pig".split(' ').list()
+  for place, sign in signs {
+    tab.type("Born in", "{1984 + place}")
+    answer = tab.texts(css(".birthday [role=status]"))[0]
+    expect answer.contains(" {sign}.")
+      and (sign == names[place] or answer.ends_with(" {names[place]}!"))
+    expect description(tab) == [warning]
+  }
+}

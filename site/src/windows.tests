@@ -187,9 +187,11 @@ test "in any window, the whole calendar stays on its paper" {
   var spoiled = List<(Int, Int)>()
   for (width, height) in windows() {
     tab.resize(width, height)
-    if tab.overflows_horizontally(css(".results, .results :is(.scroll, .stack, ol)")) {
-      spoiled.push((width, height))
-    }
+    paper = tab.bounding_box(css(".scroll"))
+    warning = tab.bounding_box(css(".birthday small", showing: "lunar New Year"))
+    spills =
+      tab.overflows_horizontally(css(".results, .results :is(.scroll, .stack, ol, .birthday)"))
+    if spills or not contains(paper, warning) { spoiled.push((width, height)) }
   }
 
   expect spoiled == []
