@@ -59,6 +59,12 @@ rat has reached shore as soon as he's over the shoreline.
 - Only tested: how far each has come, and that they all get there, on generated rivers with random
   keys. A page test reads back the wheel and the list.
 
+**The year typed in "Born in" is the zodiac year.** The page doesn't ask for the day, so someone born
+before that year's lunar New Year gets the wrong sign unless they type the year before. It says so by
+the field, and a screen reader gives that as the field's description.
+- Proved: a year's place counts on from 2020, in twelves.
+- Only tested: reading what's typed, the answer that's shown, and the words by the field.
+
 **There's one leap.**
 - Proved: only a rat who's riding, and not clinging, can leap. He doesn't leap by himself before the
   ox lands. No method that changes a race, even one that's added later, puts him back on the ox or

@@ -35,10 +35,11 @@ li::before { content: counter(place); counter-increment: place; min-width: 1.1re
 .yours { background: var(--gold); }
 .time { margin-left: auto; font-size: 0.8rem; font-variant-numeric: tabular-nums; white-space: nowrap; }
 
-.birthday { display: flex; align-items: center; gap: 0.75rem; padding: 0.5rem 0.75rem; border-radius: var(--radius); background: var(--paper-shade); }
+.birthday { display: grid; grid-template-columns: auto 1fr; align-items: center; gap: 0.4rem 0.75rem; padding: 0.5rem 0.75rem; border-radius: var(--radius); background: var(--paper-shade); }
 label { display: flex; align-items: center; gap: 0.5rem; white-space: nowrap; }
 input { width: 4.4rem; }
 .birthday p { margin: 0; line-height: 1.2; }
+.birthday small { grid-column: 1 / -1; line-height: 1.3; color: inherit; }
 
 @media (max-width: 760px) {
   .scroll { grid-template-columns: minmax(0, 1fr); gap: 0.75rem; max-width: 28rem; padding: 0.75rem; --portrait-size: 1.5rem; }

@@ -35,7 +35,7 @@ view Birthday(calendar: Calendar) {
   var typed = ""
 
   <div class="birthday">
-    <label>"Born in" <input inputmode="numeric" maxlength="4" value={edit @typed}/></label>
+    <label>"Born in" <input inputmode="numeric" maxlength="4" aria-describedby="zodiac-year" value={edit @typed}/></label>
     <p role="status">
       if read_year(@typed) is some(year) {
         place = place_of_year(year)
@@ -44,6 +44,9 @@ view Birthday(calendar: Calendar) {
         "Type a year to see your new sign."
       }
     </p>
+    <small id="zodiac-year">
+      "A zodiac year begins at the lunar New Year, in late January or February. Born before it? Type the year before."
+    </small>
   </div>
 }
 
