@@ -72,9 +72,9 @@ the field, and a screen reader gives that as the field's description.
 - Only tested: when the leap opens, how far it goes, and when it beats the ox.
 
 **Whenever you can leap, you can see the whole ring.** In every window from 320 by 568 or 568 by 320 up,
-no panel, button or hint lies over the ring or the ox, and no button moves during a race. Where they
-wouldn't fit between the panels, the river is drawn smaller. The pause's dialog does cover them. A
-notice, such as that of a failed save, waits until you pause or are ashore.
+no panel, button or hint lies over the ring or the ox, and no button moves during a race. The river is
+drawn smaller where that takes more room. Only the pause's dialog covers them, and a notice, such as
+that of a failed save, waits until you pause or are ashore.
 - Proved: the ox never passes the top speed that the tests leave room for.
 - Only tested: how far the ring reaches at that speed, for every heading and every step of the rat's
   runs. That all of that reach is clear is tested in 138 windows, with a mouse and with a touch screen,

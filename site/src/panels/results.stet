@@ -35,7 +35,10 @@ view Birthday(calendar: Calendar) {
   var typed = ""
 
   <div class="birthday">
-    <label>"Born in" <input inputmode="numeric" maxlength="4" aria-describedby="zodiac-year" value={edit @typed}/></label>
+    <label>
+      "Born in"
+      <input inputmode="numeric" maxlength="4" aria-describedby="zodiac-year" value={edit @typed}/>
+    </label>
     <p role="status">
       if read_year(@typed) is some(year) {
         place = place_of_year(year)
