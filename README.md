@@ -19,6 +19,7 @@ Press a key or a button, or touch that part of the ox, and the rat runs there to
 | ← or A, → or D | An ear | He veers to that side of the screen. |
 | ↑ or W | The tail | He dashes, even into an eddy. |
 | ↓ or S | The horns | He goes straight. Waves don't reach here. |
+| E | The horns | He dangles a peach, if he has one, and the ox chases it. |
 | Space | | The one leap, once the shore is near. A ring shows where it would land. |
 | Esc or P | | Pauses, as leaving the tab does. |
 
@@ -26,6 +27,16 @@ A trick is only one more urge, beside getting across, eating reeds and avoiding 
 him more the longer he goes without. Golden arrows mark swift water. A wave that catches the rat on
 an ear or the tail leaves him clinging for two and a half seconds. A short leap ends in a slow paddle,
 and a rat who never leaps hops down after the ox. Your best result on each crossing is kept in the browser.
+
+Each river has 16 peaches, in eight pairs. The two of a pair are 520 apart, one on each side of the
+middle. A rat who's standing on an ear picks any within 100 of him, and carries two at most. A wave that
+sweeps him washes away all that he carries. Dangling one is a fifth trick, which wears and rests like
+the others, but whose pull doesn't fade. The ox chases it straight ahead, as fast as a dash in swift
+water, and is fed it after 3 s, or as soon as the rat leaves the horns or the ox lands. That ends his
+hunger. While one dangles, Peach and Horns do nothing. The rivals at Dusk and Night are fast enough to
+call for peaches, and the calendar's page says what became of all 16.
+
+The progress line shows only the rat and the leading rival, one on each side of it.
 
 ## The rules that it keeps
 
@@ -50,6 +61,9 @@ for however long that is.
   first 1.5 s, then a point comes each tenth of a second, and all have by 11.5 s. A trick is done only
   on the player's order, and at most once for each.
 - Only tested: that the rat gets there to do it, and how fast its pull fades.
+
+**Each of the 16 peaches is always in just one place:** afloat, carried, dangling, fed or washed away.
+None is picked or fed twice. If a wave and a peach reach the rat in the same tick, the wave comes first.
 
 **The calendar lists all twelve animals exactly once, in the order they reached shore.** A leaping
 rat has reached shore as soon as he's over the shoreline.
