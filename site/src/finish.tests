@@ -10,12 +10,16 @@ test "the place, the clock and the map agree with the river" {
   wait(3s)
   rat_y = position(tab, ".rat").y
   var ahead = 1  // The ox's mouth is ahead of his rider.
+  var leader = Animal.tiger, leader_y = 0.0
   for animal in Animal.all[2..] {
     y = position(tab, ".rival.is-{animal.name}").y
-    expect (percent(tab, ".marker.of-{animal.name}") - y / 82.0).abs() < 0.1
+    if y > leader_y { (leader, leader_y) = (animal, y) }
     if y > rat_y { ahead += 1 }
   }
 
+  expect tab.count(css(".marker")) == 2
+  expect (percent(tab, ".marker.of-rat") - rat_y / 82.0).abs() < 0.1
+  expect (percent(tab, ".marker.of-{leader.name}") - leader_y / 82.0).abs() < 0.1
   expect tab.texts(css(".place")) == [ordinal(ahead)]
   expect tab.texts(css(".clock")) == ["3.00 s"]
 }

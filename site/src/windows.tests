@@ -180,6 +180,16 @@ test "in any window, nothing lies over any place where the ox or the ring can be
   expect spoiled == [] and cramped == []
 }
 
+test "in any window, neither marker hides the other when they're level" {
+  set_time_limit(120s)
+  tab = start_race()
+  for (width, height) in windows() {
+    tab.resize(width, height)
+    markers = tab.bounding_boxes(css(".marker"))
+    expect markers.size == 2 and not markers[0].overlaps(markers[1])
+  }
+}
+
 test "in any window, the whole calendar stays on its paper" {
   set_time_limit(400s)
   tab = near_the_shore()

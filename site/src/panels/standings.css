@@ -31,6 +31,6 @@ p { display: grid; min-width: 5.25em; margin: 0; padding: 0.35em 0.55em; font-si
   background: var(--gold);
 }
 
-.marker { position: absolute; left: -0.4rem; translate: -50% -70%; --portrait-size: 1.7rem; }
-.marker:nth-child(odd) { left: 0.9rem; }
-.marker.of-rat { left: -0.3rem; border: 2px solid var(--ink); border-radius: 50%; background: var(--gold); }
+/* Each has its own side of the line, so that neither hides the other when they're level. */
+.marker { position: absolute; left: 50%; translate: 0 -70%; --portrait-size: 1.7rem; }
+.marker.of-rat { left: auto; right: calc(50% + 1px); border: 2px solid var(--ink); border-radius: 50%; background: var(--gold); }

@@ -1,7 +1,6 @@
-// The rat's place and time, and a small map of how far everyone has come.
+// The rat's place and time, and a small map of how far he and the leading rival have come.
 import ../art/faces { Portrait }
 import ../rules/race { Race }
-import ../rules/zodiac { Animal }
 import ../words { ordinal, seconds }
 
 pub view Standings(race: Race) {
@@ -14,7 +13,7 @@ pub view Standings(race: Race) {
       <span class="clock">{seconds(@time_ms)}</span>
     </p>
     <div class="course">
-      for animal in Animal.all.reversed() {
+      for animal in [race.leading_rival(), :rat] {
         <div
           class="marker of-{animal.name}"
           style.top="{(race.progress(animal) * 100.0).round_to(1)}%"

@@ -230,3 +230,8 @@ pub fn Race.standings(self) -> List<Animal> {
   afloat = Animal.all.filter(animal => not @arrivals.has(animal))
   @arrivals.list.map(arrival => arrival.animal) + afloat.sorted_by(animal => -@progress(animal))
 }
+
+// The ox carries the rat, so he's no rival.
+pub fn Race.leading_rival(self) -> Animal {
+  @standings().first_where(animal => animal is not :rat | :ox) else panic("there are ten rivals")
+}

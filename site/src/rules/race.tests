@@ -64,6 +64,14 @@ test "the standings have those ashore first, and then the rest from the front" {
   expect race.arrivals.list.size == 2
   expect race.standings().map(animal => animal.name).join(" ")
     == "pig dog rooster monkey goat horse ox rat snake dragon rabbit tiger"
+  expect race.leading_rival() == :pig
+}
+
+test "the leading rival is never the rat or the ox, even when they're in front" {
+  var race = on_open_water()
+  for edit rival in race.rivals { rival.lands_at_ms = 200_000 }
+  _ = tick_for(edit race, 5_000)
+  expect race.standings()[..3] == [Animal.ox, :rat, :dragon] and race.leading_rival() == :dragon
 }
 
 fn way_of(step: F64) -> Side {
