@@ -28,6 +28,9 @@ button:active { translate: 0 2px; }
 .worn { color: var(--red); --gauge-color: var(--red); }
 .leap.ready { background: var(--gold); }
 
+/* The look would fade it, and swimmers would show through. */
+button:disabled { opacity: 1; color: #6e5e52; border-color: currentColor; background: #d5cbb8; }
+
 /* The smallest phones, on their sides, have a narrower pad. */
 @media (max-height: 500px) and (max-width: 660px) and (orientation: landscape) {
   .pad { column-gap: 0.2rem; }
