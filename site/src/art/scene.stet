@@ -6,6 +6,7 @@ import ../rules/rider { spot }
 import ../rules/river { shore_y }
 import ../rules/tricks { Trick }
 import ./banks
+import ./fruit
 import ./ox_figure
 import ./rat_figure { LandingRing, RatFigure }
 import ./svg { BothSides, move_to }
@@ -39,6 +40,11 @@ pub view Scene(race: Race, news: Event?, on.touch: Trick) {
           <Swimmer rival={rival} place={race.arrivals.place_of(rival.animal)}/>
         }
       }
+      <g>
+        for peach in race.peaches.list {
+          if is_in_view(peach.at.y) { <fruit.FloatingPeach at={peach.at}/> }
+        }
+      </g>
       <g transform={pose(race.ox)}>
         <ox_figure.LowParts is_dashing={race.ox.mind.following.urge == :dash}/>
       </g>

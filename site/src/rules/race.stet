@@ -3,10 +3,11 @@ import random
 import ./calendar { Arrivals }
 import ./mind { Side }
 import ./ox { Ox }
+import ./peaches { Peaches }
 import ./rat { Leap, Rat }
 import ./rider { Rider, spot }
 import ./rivals { Rival, has_all_ten, line_up }
-import ./river { Crossing, River, shore_y }
+import ./river { Crossing, River, peach_spots, shore_y }
 import ./tricks { Trick }
 import ./units { tick_ms }
 import ./zodiac { Animal }
@@ -24,6 +25,7 @@ pub type Race {
   pub readonly crossing: Crossing,
   pub readonly clock_ms: Int = 0,
   pub readonly river: River,
+  pub readonly peaches: Peaches,
   pub readonly ox: Ox = Ox(),
   pub readonly rat: Rat = :riding(Rider()),
   pub readonly rivals: List<Rival>,
@@ -48,7 +50,9 @@ pub fn Race.new(crossing: Crossing, seed: Int) -> Race {
   }
 
   var rng = random.new(seed)
-  Race { crossing, river: River.generate(crossing, edit rng), rivals: line_up(crossing, edit rng) }
+  river = River.generate(crossing, edit rng)
+  rivals = line_up(crossing, edit rng)
+  Race { crossing, river, rivals, peaches: Peaches(peach_spots(edit rng)) }
 }
 
 pub fn Race.is_ashore(self, animal: Animal) -> Bool { @distance(animal) >= shore_y }

@@ -41,9 +41,13 @@ pub const wave_speed = 150.0
 
 pub data River { features: List<Feature> = [], waves: List<Wave> = [] }
 
+const row_gap = 680.0
+
+fn row_y(row: Int) -> F64 { 900.0 + row_gap * F64(row) }
+
 pub fn River.generate(crossing: Crossing, edit rng: random.Rng) -> River {
   var river = River {}
-  for row in 0..10 { river.add_row(900.0 + 680.0 * F64(row), edit rng) }
+  for row in 0..10 { river.add_row(row_y(row), edit rng) }
   for id in 0..14 {
     river.waves.push(Wave { id, y: crossing.wave_gap * F64(id + 1) + jitter(edit rng, 300.0) })
   }
@@ -59,6 +63,18 @@ fn River.add_row(edit self, y: F64, edit rng: random.Rng) {
     at = Point { x: x + jitter(edit rng, 20.0), y: y + jitter(edit rng, 65.0) }
     @features.push(Feature { id: @features.size, kind: kinds[column % 3], at })
   }
+}
+
+// Eight pairs, each between two rows, where there are no reeds or eddies.
+pub fn peach_spots(edit rng: random.Rng) -> List<Point> {
+  var spots = List<Point>()
+  for row in 1..=8 {
+    middle = jitter(edit rng, 60.0)
+    y = row_y(row) + row_gap / 2.0 + jitter(edit rng, 80.0)
+    spots.extend([Point { x: middle - 260.0, y }, Point { x: middle + 260.0, y }])
+  }
+
+  spots
 }
 
 fn jitter(edit rng: random.Rng, most: F64) -> F64 { (rng.float() * 2.0 - 1.0) * most }

@@ -1,0 +1,5 @@
+.fruit { stroke: var(--ink); stroke-width: 3; }
+.halo { fill: #fff3cf; fill-opacity: 0.4; stroke: #fff3cf; stroke-width: 3; }
+.bobbing { animation: nod 0.9s ease-in-out infinite alternate; }
+
+@keyframes nod { from { rotate: -10deg; } to { rotate: 10deg; } }
