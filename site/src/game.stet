@@ -25,7 +25,7 @@ tested claim if @race.arrivals.place_of(:rat) is some(place) and not @saved.has_
     and (kept.place, kept.ms) <= (place, @race.arrivals.list[place].at_ms)
 }
 
-// The last thing that happened to the rat, and when.
+// The last trick or soaking of the rat's, and when it was.
 var latest: (Event, Int)? = none
 
 // That same event, for as long as it's worth showing.
@@ -77,7 +77,7 @@ fn tick() {
   for event in @race.tick() {
     if event == :landed(:rat) { save_result() }
     sound.play(sound.tune_for(event))
-    if event is not :landed(_) { @latest = (event, @race.clock_ms) }
+    if event is not :landed(_) | :picked { @latest = (event, @race.clock_ms) }
   }
 
   if @race.is_wave_near() and not was_wave_near { sound.play(:warning) }

@@ -1,5 +1,5 @@
-import test_tabs { BrowserTab, css }
-import ./reading { position, start_race, wait_until }
+import test_tabs { BrowserTab, css, wait }
+import ./reading { gauge, position, start_race, wait_until }
 import ./rules/point { Point }
 
 with test_tabs
@@ -8,6 +8,46 @@ with test_tabs
 fn floating(tab: BrowserTab) -> List<Point> {
   count = tab.count(css(".peach.afloat"))
   List.filled_by(count, i => position(tab, ".peach.afloat:nth-child({i + 1})"))
+}
+
+fn carried(tab: BrowserTab) -> Int { tab.count(css(".rat .peach.carried")) }
+
+// Steers for the next peach as a player would, and waits on the ear that's nearer to it.
+fn pick_one(tab: BrowserTab) {
+  had = carried(tab)
+  wait_until(() => {
+    if carried(tab) > had { return true }
+    if key_toward_peach(tab) is some(key) { tab.press(key) }
+    false
+  })
+}
+
+fn key_toward_peach(tab: BrowserTab) -> Text? {
+  (ox, rat) = (position(tab, ".ox"), position(tab, ".rat"))
+  if tab.count(css(".rat.is-running")) == 1 { return none }
+  if tab.is_visible("Wave! Keep to the horns until it has passed.") {
+    return if rat == ox { none } else { "down" }
+  }
+
+  ahead = floating(tab).filter(it => 0.0 < it.y - ox.y < 450.0)
+  offset = (try ahead.min_by(it => it.distance_to(ox))).x - ox.x
+  is_on_that_ear = (rat.x - ox.x) * offset.sign() > 60.0
+  is_off_course = offset.abs() > 170.0 and tab.count(css(".strongest.urge-veer")) == 0
+  if is_on_that_ear and not is_off_course { return none }
+  if offset < 0.0 { "left" } else { "right" }
+}
+
+test "a peach that he picks leaves the river, and is seen in his paws" {
+  set_time_limit(120s)
+  tab = start_race()
+  for count in 1..=2 {
+    pick_one(tab)
+    expect carried(tab) == count
+
+    // The other of the pair is still there.
+    level = floating(tab).filter(it => (it.y - position(tab, ".rat").y).abs() < 150.0)
+    expect level.size == 1 and level[0].distance_to(position(tab, ".rat")) > 300.0
+  }
 }
 
 test "sixteen peaches float by in pairs, and stay where they are if nobody picks them" {

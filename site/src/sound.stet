@@ -9,6 +9,7 @@ pub table Tune | notes: List<Int>             | beat_seconds: F64 {
   tug          | [7, 9]                       | 0.07
   pat          | [0, 0]                       | 0.1
   tickle       | [12, 14, 16, 19, 21]         | 0.045
+  pick         | [16, 21]                     | 0.06
   grumble      | [-15, -17]                   | 0.16
   warning      | [-3, 4, -3, 4]               | 0.13
   splash       | [16, 9, 4, -3, -8]           | 0.05
@@ -22,6 +23,7 @@ pub table tune_for(event: Event) -> Tune {
   :heeded(:horns)                           => :pat
   :heeded(:tail)                            => :tickle
   :ignored(_)                               => :grumble
+  :picked                                   => :pick
   :swept or :splashed                       => :splash
   :landed(:rat)                             => :cheer
   :landed(_)                                => :arrival

@@ -42,7 +42,9 @@ pub view Scene(race: Race, news: Event?, on.touch: Trick) {
       }
       <g>
         for peach in race.peaches.list {
-          if is_in_view(peach.at.y) { <fruit.FloatingPeach at={peach.at}/> }
+          if peach.place == :afloat and is_in_view(peach.at.y) {
+            <fruit.FloatingPeach at={peach.at}/>
+          }
         }
       </g>
       <g transform={pose(race.ox)}>
@@ -61,6 +63,7 @@ pub view Scene(race: Race, news: Event?, on.touch: Trick) {
       <RatFigure
         rat={race.rat}
         at={race.rat.position(race.ox)}
+        peaches={race.peaches.carried()}
         is_working={news is some(:heeded(_) | :ignored(_))}
       />
       <TouchSpots ox={race.ox} on.touch={on.touch(value)}/>

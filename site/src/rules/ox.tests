@@ -8,6 +8,12 @@ fn swim_for(edit ox: Ox, edit river: River, ms: Int) {
   for _ in 0..ms / tick_ms { ox.swim(edit river) }
 }
 
+// Leaves a fresh trick with this much power, and the ox otherwise as he was.
+pub fn wear_down(edit ox: Ox, trick: Trick, power: Int) {
+  while ox.tricks.power(trick) > power { _ = ox.tricks.perform(trick) }
+  while ox.tricks.power(trick) < power { ox.tricks.rest() }
+}
+
 // Where he is four seconds after these tricks.
 fn position_after(take river: River, tricks: [Trick]) -> Point {
   var ox = Ox { speed: cruising_speed }

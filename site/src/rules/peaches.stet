@@ -3,14 +3,36 @@ import ./point { Point }
 
 pub const peach_count = 16
 
+const most_carried = 2
+const reach = 100.0
+
+pub type Place = afloat | carried
+
 // `at` is where it floats, or used to.
-pub data Peach { key id: Int, at: Point }
+pub data Peach { key id: Int, at: Point, place: Place = :afloat }
 
 pub type Peaches { pub readonly list: List<Peach> }
   claim @list.size == 16
+  claim @list.count(peach => peach.place == :carried) <= 2
 
 pub fn Peaches.new(spots: [Point]) -> Peaches {
   require spots.size == peach_count
 
   Peaches { list: List.filled_by(peach_count, id => Peach { id, at: spots[id] }) }
+}
+
+pub fn Peaches.carried(self) -> Int { @list.count(peach => peach.place == :carried) }
+
+// Picks all that are in reach of this point, while there's room. Returns false if there were none.
+pub fn Peaches.pick(edit self, from: Point) -> Bool {
+  before = @carried()
+  var carried = before
+  for edit peach in @list {
+    if carried < most_carried and peach.place == :afloat and peach.at.distance_to(from) <= reach {
+      peach.place = :carried
+      carried += 1
+    }
+  }
+
+  carried > before
 }

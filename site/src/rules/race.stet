@@ -19,7 +19,7 @@ const wave_warning_at = 640.0
 const crest_half_width = 12.0
 
 // Something that the page may want to say or play a sound for.
-pub type Event = heeded(Trick) | ignored(Trick) | swept | splashed | landed(Animal)
+pub type Event = heeded(Trick) | ignored(Trick) | picked | swept | splashed | landed(Animal)
 
 pub type Race {
   pub readonly crossing: Crossing,
@@ -148,6 +148,7 @@ pub fn Race.tick(edit self) -> List<Event> {
   if not @ox.is_ashore() { @ox.swim(edit @river) }
   for edit rival in @rivals { rival.swim(@clock_ms, @ox.at) }
   if @move_rat() is some(event) { events.push(event) }
+  if @pick_peaches() { events.push(:picked) }
   events + @record_arrivals()
 }
 
@@ -213,6 +214,11 @@ fn Race.ride(edit self) -> Event? {
   if is_under_crest and on_back.meet_wave() { return :swept }
   trick = try on_back.scamper()
   if @ox.feel(trick) { :heeded(trick) } else { :ignored(trick) }
+}
+
+// Returns false if he picks none.
+fn Race.pick_peaches(edit self) -> Bool {
+  @rat is :riding(on_back) and on_back.stands_on_an_ear() and @peaches.pick(@rat.position(@ox))
 }
 
 // How far an animal has come, as it's drawn on the river.

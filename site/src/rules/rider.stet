@@ -35,6 +35,10 @@ pub fn Rider.new() -> Rider { Rider {} }
 
 pub fn Rider.is_clinging(self) -> Bool { @clings_for_ms > 0 }
 
+pub fn Rider.stands_on_an_ear(self) -> Bool {
+  @path is :left_ear | :right_ear and @along_ms >= run_ms(@path) and @errand is none
+}
+
 // Where he is, measured from the crown of the ox's head.
 pub fn Rider.offset(self) -> Point {
   if not @is_clinging() {
