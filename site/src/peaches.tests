@@ -50,6 +50,35 @@ test "a peach that he picks leaves the river, and is seen in his paws" {
   }
 }
 
+// Waits on an ear, where the next wave will catch him.
+fn get_swept(tab: BrowserTab) {
+  if position(tab, ".rat") == position(tab, ".ox") { tab.press("left") }
+  wait_until(() => tab.count(css(".rat.is-clinging")) == 1)
+}
+
+test "the peaches that a wave takes are seen to go, for a second or more" {
+  set_time_limit(120s)
+  tab = start_race()
+  pick_one(tab)
+  pick_one(tab)
+  expect tab.count(css(".washed-away")) == 0
+  get_swept(tab)
+  expect carried(tab) == 0
+  var gap = 0.0
+  for _ in 0..3 {
+    expect tab.count(css(".washed-away")) == 2
+    at = position(tab, ".washed-away + .washed-away")
+    expect at.distance_to(position(tab, ".rat")) > gap
+    gap = at.distance_to(position(tab, ".rat"))
+
+    // The camera shows at least 310 to each side of his crown, and 350 above it.
+    expect (at.x - position(tab, ".ox").x).abs() < 310.0 and position(tab, ".ox").y - at.y < 330.0
+    wait(500ms)
+  }
+
+  expect tab.count(css(".washed-away")) == 0
+}
+
 test "sixteen peaches float by in pairs, and stay where they are if nobody picks them" {
   set_time_limit(120s)
   tab = start_race()

@@ -1,4 +1,5 @@
 // The peaches, wherever they are.
+import ../rules/peaches { Peach }
 import ../rules/point { Point }
 import ./svg { move_to }
 
@@ -18,4 +19,29 @@ pub view FloatingPeach(at: Point) {
     <circle class="halo" r="44"/>
     <g class="bobbing"><Fruit/></g>
   </g>
+}
+
+const spill_ms = 1_400
+
+// Those that a wave has just taken tumble away on either side of the rat. They keep level with him,
+// since the wave itself is off the screen too soon for anyone to see what it took.
+pub view Spill(peaches: [Peach], clock_ms: Int, rat_at: Point) {
+  for i, share in peaches.filter_map(peach => share_spilled(peach, clock_ms)) key i {
+    side = F64(i * 2 - 1)
+    at = Point { x: rat_at.x + side * (30.0 + 170.0 * share.sqrt()), y: rat_at.y }
+    <g
+      class="peach washed-away"
+      transform="{move_to(at)} rotate({(side * 400.0 * share).to_fixed(0)})"
+      opacity={min(1.0, 3.0 * (1.0 - share))}
+    >
+      <circle class="halo" r="36" stroke-dasharray="10 12"/>
+      <Fruit/>
+    </g>
+  }
+}
+
+// How much of its tumble is over, if it's in one.
+fn share_spilled(peach: Peach, clock_ms: Int) -> F64? {
+  :washed_away(at_ms) = peach.place else return none
+  if clock_ms - at_ms < spill_ms { F64(clock_ms - at_ms) / F64(spill_ms) } else { none }
 }

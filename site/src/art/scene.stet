@@ -18,6 +18,7 @@ import ./water
 // wider or taller window shows more river around it.
 pub view Scene(race: Race, news: Event?, on.touch: Trick) {
   live top = min(race.ox.at.y - 350.0, shore_y - 580.0)
+  live rat_at = race.rat.position(race.ox)
 
   fn is_in_view(y: F64) -> Bool { @top - 300.0 < y < @top + 1_500.0 }
 
@@ -62,10 +63,11 @@ pub view Scene(race: Race, news: Event?, on.touch: Trick) {
       if race.possible_leap() is some(leap) { <LandingRing leap={leap}/> }
       <RatFigure
         rat={race.rat}
-        at={race.rat.position(race.ox)}
+        at={@rat_at}
         peaches={race.peaches.carried()}
         is_working={news is some(:heeded(_) | :ignored(_))}
       />
+      <fruit.Spill peaches={race.peaches.list} clock_ms={race.clock_ms} rat_at={@rat_at}/>
       <TouchSpots ox={race.ox} on.touch={on.touch(value)}/>
     </g>
   </svg>

@@ -6,7 +6,7 @@ pub const peach_count = 16
 const most_carried = 2
 const reach = 100.0
 
-pub type Place = afloat | carried
+pub type Place = afloat | carried | washed_away(at_ms: Int)
 
 // `at` is where it floats, or used to.
 pub data Peach { key id: Int, at: Point, place: Place = :afloat }
@@ -35,4 +35,10 @@ pub fn Peaches.pick(edit self, from: Point) -> Bool {
   }
 
   carried > before
+}
+
+pub fn Peaches.wash_away(edit self, at_ms: Int) {
+  for edit peach in @list {
+    if peach.place == :carried { peach.place = :washed_away(at_ms) }
+  }
 }

@@ -1,5 +1,5 @@
 import ./race { Event, Race, among, leap_early, tick_for, tick_until_ox_at, wear_down }
-import ./river { River }
+import ./river { River, Wave }
 import ./tricks { Trick }
 
 // The ox swims straight down the middle, so the left ear stays this far from it.
@@ -48,4 +48,34 @@ test "he can't pick once he has set off from the ear, or has leapt from it" {
   var race = on_left_ear([Point { x: left_ear_x, y: 22.0 }])
   if each(true, false) { race.send_rat(:horns) } else { leap_early(edit race) }
   expect not tick_for(edit race, 1_000).has(:picked)
+}
+
+// He has just picked two from the left ear, in the first tick of the race.
+fn with_two(river: River) -> Race {
+  var race = among(river, List.filled(2, Point { x: left_ear_x }), standing_on: :left_ear)
+  expect race.tick() == [Event.picked] and race.peaches.carried() == 2
+  race
+}
+
+const one_wave = River { waves: [Wave { id: 0, y: 500.0 }] }
+
+test "a wave that catches him on the tail or an ear washes both away, for good" {
+  var race = with_two(one_wave)
+  race.send_rat(each(Trick.tail, Trick.left_ear))
+  while not race.tick().has(:swept) { expect race.peaches.carried() == 2 and race.clock_ms < 5_000 }
+  washed = Place.washed_away(race.clock_ms)
+  for _ in 0..2 {
+    expect race.peaches.carried() == 0 and race.peaches.list.count(it => it.place == washed) == 2
+    _ = tick_for(edit race, 5_000)
+  }
+}
+
+test "if a wave and a peach reach him in the same tick, the peach stays afloat" {
+  // Without the wave, he'd pick it in the first tick. It's also in reach as he starts to cling.
+  has_wave = each(true, false)
+  river = River { waves: if has_wave { [Wave { id: 0, y: 22.0 }] } else { [] } }
+  var race = among(river, [Point { x: left_ear_x }], standing_on: :left_ear)
+  expect race.tick() == [if has_wave { Event.swept } else { Event.picked }]
+  expect tick_for(edit race, 3_000).is_empty()
+  expect race.peaches.list[0].place == if has_wave { :afloat } else { :carried }
 }

@@ -211,7 +211,11 @@ fn Race.ride(edit self) -> Event? {
     return none
   }
 
-  if is_under_crest and on_back.meet_wave() { return :swept }
+  if is_under_crest and on_back.meet_wave() {
+    @peaches.wash_away(@clock_ms)
+    return :swept
+  }
+
   trick = try on_back.scamper()
   if @ox.feel(trick) { :heeded(trick) } else { :ignored(trick) }
 }
