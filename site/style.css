@@ -8,6 +8,7 @@
   --paper-shade: #f0dfba;
   --red: #c8372d;
   --gold: #f5bd42;
+  --peach: #ffb877;
   --jade: #1f7d6d;
   --margin: 1rem;
   --radius: 12px;
@@ -68,6 +69,7 @@ kbd kbd { border: none; border-radius: 0.25rem; font-weight: 700; color: var(--p
 .urge-shore { --urge-color: #7a4a26; }
 .urge-reeds { --urge-color: #3c7d1e; }
 .urge-eddy { --urge-color: #3560c0; }
+.urge-chase { --urge-color: #c2356f; }
 .urge-veer, .urge-steady, .urge-dash { --urge-color: var(--red); }
 
 /* The hint goes above the buttons, beside the lane. */

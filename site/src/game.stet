@@ -77,7 +77,7 @@ fn tick() {
   for event in @race.tick() {
     if event == :landed(:rat) { save_result() }
     sound.play(sound.tune_for(event))
-    if event is not :landed(_) | :picked { @latest = (event, @race.clock_ms) }
+    if event is not :landed(_) | :picked | :fed { @latest = (event, @race.clock_ms) }
   }
 
   if @race.is_wave_near() and not was_wave_near { sound.play(:warning) }

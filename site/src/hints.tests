@@ -24,7 +24,7 @@ test "the wave hint shows for a second before any sweep" (crossing: Crossing, se
 }
 
 test "the eddy hint shows when he's driven into one" {
-  var race = Race(:dawn, 0), rng = random.new(0)
+  var race = Race(:dawn, 0), rng = random.new(1)
   while not race.river.has(:eddy, race.ox.mouth())
       or race.is_wave_near()
       or not race.has_footing() {

@@ -2,13 +2,15 @@
 import widgets/shortcuts { Command, Keys }
 import ./rules/tricks { Trick }
 
-pub data Control { label: Literal, effect: Literal, arrow: Keys, letter: Keys }
+// The first of the keys is the one on the button.
+pub data Control { label: Literal, effect: Literal, keys: List<Keys> }
 
 pub table control_for(trick: Trick) -> Control {
-  :left_ear  => Control { label: "Left ear", effect: "veer left", arrow: "left", letter: "a" }
-  :right_ear => Control { label: "Right ear", effect: "veer right", arrow: "right", letter: "d" }
-  :horns     => Control { label: "Horns", effect: "go straight", arrow: "down", letter: "s" }
-  :tail      => Control { label: "Tail", effect: "dash", arrow: "up", letter: "w" }
+  :left_ear  => Control { label: "Left ear", effect: "veer left", keys: ["left", "a"] }
+  :right_ear => Control { label: "Right ear", effect: "veer right", keys: ["right", "d"] }
+  :horns     => Control { label: "Horns", effect: "go straight", keys: ["down", "s"] }
+  :tail      => Control { label: "Tail", effect: "dash", keys: ["up", "w"] }
+  :peach     => Control { label: "Peach", effect: "dangle", keys: ["e"] }
 }
 
 pub type Order = send(Trick) | leap | pause
@@ -22,7 +24,7 @@ pub fn racing_commands() -> List<Command<Order>> {
 
   for trick in Trick.all {
     control = control_for(trick)
-    for keys in [control.arrow, control.letter] {
+    for keys in control.keys {
       commands.push(Command { id: Order.send(trick), label: control.label, keys })
     }
   }

@@ -79,6 +79,49 @@ test "the peaches that a wave takes are seen to go, for a second or more" {
   expect tab.count(css(".washed-away")) == 0
 }
 
+fn on_button(tab: BrowserTab) -> List<Text> { tab.texts(css(".for-peach .count")) }
+
+test "with empty paws the button shows 0 and is disabled, and E doesn't interrupt a run" {
+  tab = start_race()
+  expect on_button(tab) == ["0"] and tab.is_disabled("Peach")
+  tab.press("up")
+  wait(200ms)
+  expect tab.count(css(".rat.is-running")) == 1
+  tab.press("e")
+  wait(800ms)
+  expect gauge(tab, ".for-tail") == 75 and gauge(tab, ".for-peach") == 100
+}
+
+test "E or the button dangles a peach, which shows in his eyes, his thought and his wants" {
+  set_time_limit(120s)
+  tab = start_race()
+  pick_one(tab)
+  pick_one(tab)
+  expect on_button(tab) == ["2"] and tab.count(css(".thought .fruit")) == 0
+  if each(true, false) { tab.press("e") } else { tab.click("Peach") }
+  wait(300ms)
+  expect on_button(tab) == ["1"] and carried(tab) == 1 and gauge(tab, ".for-peach") == 75
+  expect tab.texts(css(".strongest .name")) == ["Chase peach"] and gauge(tab, ".strongest") == 100
+  expect tab.count(css(".thought.urge-chase .fruit")) == 1
+  expect tab.attribute(css(".ox .pupils circle:first-child"), "stroke") == "#ff7088"
+
+  wait(1s)
+  tab.press("e")
+  tab.click("Horns")
+  tab.click(css(".spot.at-horns"))
+  horns = gauge(tab, ".for-horns")
+  wait(200ms)
+  expect gauge(tab, ".for-peach") == 75 and gauge(tab, ".for-horns") >= horns
+  expect on_button(tab) == ["1"] and gauge(tab, ".urge-chase") == 100
+
+  wait(1_750ms)
+  expect gauge(tab, ".for-peach") == 90 and not tab.is_visible("Chase peach")
+  tab.press("e")
+  wait(100ms)
+  expect gauge(tab, ".for-peach") == 65 and gauge(tab, ".urge-chase") == 90
+  expect on_button(tab) == ["0"] and tab.is_disabled("Peach")
+}
+
 test "sixteen peaches float by in pairs, and stay where they are if nobody picks them" {
   set_time_limit(120s)
   tab = start_race()

@@ -5,12 +5,13 @@ with test_tabs
 
 test "on a phone, held either way, every button is on the screen and clear of the ox" {
   set_time_limit(120s)
-  (width, height) = each((360, 700), (740, 360))
+  (width, height) = each((360, 700), (740, 360), (320, 568), (568, 320))
   tab = open_blank_tab()
   tab.add_touch_screen()
   tab.resize(width, height)
   tab.visit("/")
   tab.tap("Start the race")
+  expect tab.bounding_boxes(css(".pad button")).size == 6
   ox = tab.bounding_box(css(".ox"))
   for box in tab.bounding_boxes(css("button, .opinions")) {
     expect box.x >= 0.0 and box.x + box.width <= F64(width)

@@ -10,6 +10,8 @@ pub table Tune | notes: List<Int>             | beat_seconds: F64 {
   pat          | [0, 0]                       | 0.1
   tickle       | [12, 14, 16, 19, 21]         | 0.045
   pick         | [16, 21]                     | 0.06
+  offer        | [12, 7, 12, 7]               | 0.09
+  gulp         | [-8, -12, -5]                | 0.08
   grumble      | [-15, -17]                   | 0.16
   warning      | [-3, 4, -3, 4]               | 0.13
   splash       | [16, 9, 4, -3, -8]           | 0.05
@@ -22,8 +24,10 @@ pub table tune_for(event: Event) -> Tune {
   :heeded(:left_ear) or :heeded(:right_ear) => :tug
   :heeded(:horns)                           => :pat
   :heeded(:tail)                            => :tickle
+  :heeded(:peach)                           => :offer
   :ignored(_)                               => :grumble
   :picked                                   => :pick
+  :fed                                      => :gulp
   :swept or :splashed                       => :splash
   :landed(:rat)                             => :cheer
   :landed(_)                                => :arrival

@@ -81,7 +81,7 @@ test "the ring and a dashing ox stay in sight until he lands, and no button move
     for i, (width, height) in sizes {
       tab.resize(width, height)
       expect tab.bounding_boxes(css("button")) == buttons_at_start[i]
-      expect tab.is_visible(css(".hint p")) and tab.count(css(".gauge")) == 8
+      expect tab.is_visible(css(".hint p")) and tab.count(css(".gauge")) == 9
       expect width == 320 or tab.is_visible("The ox wants to…")
       watched = tab.bounding_boxes(css(".landing, {whole_ox}"))
       if not are_in_sight(tab, watched) { spoiled.add((width, height)) }
@@ -138,7 +138,7 @@ fn Camera.lane_around(self, points: [Point]) -> BoundingBox {
 fn are_panels_readable(tab: BrowserTab) -> Bool {
   panels = tab.bounding_boxes(css(".hint p, .opinions, button"))
   panels.all(panel => panels.count(other => other.overlaps(panel)) == 1)
-    and tab.bounding_boxes(css(".gauge")).count(gauge => gauge.width >= 40.0) == 8
+    and tab.bounding_boxes(css(".gauge")).count(gauge => gauge.width >= 40.0) == 9
     and not tab.overflows_horizontally(css(".hint p, .opinions, .pad, .pad button"))
 }
 

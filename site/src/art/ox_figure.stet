@@ -73,6 +73,7 @@ table expression(urge: Urge) -> Expression {
   :veer   => Expression { pupil: 7.0, iris: "#d8412f", brow: "M13 8Q26 2 41 9", mouth: "M-4 91a4 4 0 1 0 0-1" }
   :steady => Expression { pupil: 7.0, iris: "#d8412f", brow: "M11 16H43", mouth: "M-14 91H14" }
   :dash   => Expression { pupil: 6.0, iris: "#d8412f", brow: "M9 22L44 10", mouth: "M-20 87Q0 106 20 87z" }
+  :chase  => Expression { pupil: 11.0, iris: "#ff7088", brow: "M12 6Q26-6 42 6", mouth: "M-24 85Q0 112 24 85z" }
 }
 
 view Eyes(gaze: Wish) {

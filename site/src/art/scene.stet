@@ -49,7 +49,7 @@ pub view Scene(race: Race, news: Event?, on.touch: Trick) {
         }
       </g>
       <g transform={pose(race.ox)}>
-        <ox_figure.LowParts is_dashing={race.ox.mind.following.urge == :dash}/>
+        <ox_figure.LowParts is_dashing={race.ox.mind.following.urge is :dash | :chase}/>
       </g>
       for wave in race.river.waves {
         if is_in_view(wave.y) { <water.RollingWave y={wave.y}/> }
@@ -73,14 +73,14 @@ pub view Scene(race: Race, news: Event?, on.touch: Trick) {
   </svg>
 }
 
-// Each trick has a circle that's wide enough for a finger. The horns and the tail reach beyond
+// Each part has a circle that's wide enough for a finger. The horns and the tail reach beyond
 // theirs, and the horns lie over the ears', so those two also have shapes on top.
 view TouchSpots(ox: Ox, on.touch: Trick) {
   fn touch(event: PointerEvent, trick: Trick) {
     if event.button == 0 { on.touch(trick) }
   }
 
-  for trick in Trick.all {
+  for trick in Trick.all.filter(it => it != :peach) {
     <circle
       class="spot at-{trick.name}"
       r="52"

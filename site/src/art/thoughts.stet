@@ -2,9 +2,11 @@
 import icons { Icon }
 import ../rules/mind { Side, Urge, Wish }
 import ../rules/point { Point }
+import ./fruit { Fruit }
 import ./svg { move_to }
 
-table picture_of(urge: Urge, side: Side) -> icons.Drawing {
+// There's no icon of a peach.
+table icon_of(urge: Urge, side: Side) -> icons.Drawing? {
   :shore  | _     => icons.flag
   :reeds  | _     => icons.wheat
   :eddy   | _     => icons.shell
@@ -12,6 +14,7 @@ table picture_of(urge: Urge, side: Side) -> icons.Drawing {
   :veer   | _     => icons.arrow_down_right
   :steady | _     => icons.arrow_down
   :dash   | _     => icons.chevrons_down
+  :chase  | _     => none
 }
 
 pub view Thought(at: Point, wish: Wish, is_unimpressed: Bool) {
@@ -23,9 +26,13 @@ pub view Thought(at: Point, wish: Wish, is_unimpressed: Bool) {
       <text y="8">"Hmph."</text>
     } else {
       <circle r="34"/>
-      <g transform="translate(-22 -22)">
-        <Icon class="picture" name={picture_of(wish.urge, wish.side)} width="44" height="44"/>
-      </g>
+      if icon_of(wish.urge, wish.side) is some(icon) {
+        <g transform="translate(-22 -22)">
+          <Icon class="picture" name={icon} width="44" height="44"/>
+        </g>
+      } else {
+        <g transform="translate(0 2) scale(0.8)"><Fruit/></g>
+      }
     }
   </g>
 }

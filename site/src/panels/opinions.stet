@@ -9,6 +9,7 @@ table label(urge: Urge, side: Side) -> Str {
   :veer   | _     => "Veer right"
   :steady | _     => "Go straight"
   :dash   | _     => "Dash"
+  :chase  | _     => "Chase peach"
 }
 
 fn describe(pull: Pull) -> Str {

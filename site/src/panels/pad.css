@@ -1,10 +1,11 @@
 .pad {
   display: grid;
-  grid-template: ". tail leap" 1fr "left horns right" 1fr / 1fr 1fr 1fr;
+  grid-template: "peach tail leap" 1fr "left horns right" 1fr / 1fr 1fr 1fr;
   gap: 0.5rem;
   width: var(--panel-width, var(--pad-width));
 }
 
+.for-peach { grid-area: peach; }
 .for-tail { grid-area: tail; }
 .for-left_ear { grid-area: left; }
 .for-horns { grid-area: horns; }
@@ -24,6 +25,7 @@ button {
 button:active { translate: 0 2px; }
 .name { display: flex; align-items: center; gap: 0.25rem; white-space: nowrap; }
 .gauge { width: 100%; }
+.count { padding: 0 0.4em; border-radius: 1em; color: var(--ink); background: var(--peach); }
 
 .worn { color: var(--red); --gauge-color: var(--red); }
 .leap.ready { background: var(--gold); }

@@ -26,16 +26,19 @@ view TrickButton(trick: Trick) {
   live control = control_for(trick)
   live power = game.race.ox.tricks.power(trick)
   live is_worn_out = game.race.ox.is_tired_of(trick)
+  live peaches: Int? = if trick == :peach { game.race.peaches.carried() } else { none }
 
   <button
     class="paper for-{trick.name}"
     class.worn={@is_worn_out}
     aria-label={@control.label}
     aria-describedby="effect-{trick.name}"
+    disabled={@peaches == 0}
     on.click={game.send_rat(trick)}
   >
-    <span class="name"><KeyCaps keys={@control.arrow}/><strong>{@control.label}</strong></span>
+    <span class="name"><KeyCaps keys={@control.keys[0]}/><strong>{@control.label}</strong></span>
     <small id="effect-{trick.name}">
+      if @peaches is some(count) { <b class="count">"{count}"</b>" " }
       if @is_worn_out { "rest it" } else { {@control.effect} }
     </small>
     <span class="gauge"><span style.width="{@power}%"></span></span>

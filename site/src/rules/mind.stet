@@ -4,7 +4,7 @@ import ./units { Strength, tick_ms }
 
 pub const glance_ms = 350
 
-pub type Urge = shore | reeds | eddy | veer | steady | dash
+pub type Urge = shore | reeds | eddy | veer | steady | dash | chase
 
 // The others come from the rat.
 pub spec fn Urge.is_his_own(self) -> Bool { self is :shore | :reeds | :eddy }

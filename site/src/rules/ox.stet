@@ -13,6 +13,9 @@ const cruising_speed = 135.0
 const dashing_speed = 250.0
 const sideways_speed = 195.0
 const swift_boost = 110.0
+const chasing_speed = dashing_speed + swift_boost
+
+const longest_dangle_ms = 3_000
 
 // The last thousandth is room for rounding.
 pub const top_speed = dashing_speed + swift_boost + 0.001
@@ -78,6 +81,16 @@ pub fn Ox.feel(edit self, trick: Trick) -> Bool {
   is_heeded
 }
 
+pub fn Ox.is_offered_peach(self) -> Bool { @nudge.trick == :peach and @nudge.power > 0 }
+
+pub fn Ox.is_owed_peach(self) -> Bool { @nudge.age_ms >= longest_dangle_ms or @is_ashore() }
+
+// He swallows it as he swims.
+pub fn Ox.eat_peach(edit self) {
+  @nudge = Nudge {}
+  @hungry_ms = 0
+}
+
 pub fn Ox.is_eating(self, river: River) -> Bool {
   @mind.following.urge == :reeds and river.has(:reeds, @mouth())
 }
@@ -122,9 +135,15 @@ fn Ox.wanted_speed(self, river: River) -> F64 {
   claim 0.0 <= result <= dashing_speed + swift_boost
 
   if @is_eating(river) { return 0.0 }
-  own = if @mind.following.urge == :dash { dashing_speed } else { cruising_speed }
+  urge = @mind.following.urge
+  own = match urge {
+    :chase => chasing_speed
+    :dash => dashing_speed
+    else => cruising_speed
+  }
+
   if river.has(:eddy, @mouth()) { return own * 0.35 }
-  if river.has(:swift, @at) { own + swift_boost } else { own }
+  if river.has(:swift, @at) and urge != :chase { own + swift_boost } else { own }
 }
 
 // He can only move sideways while he's under way.

@@ -14,6 +14,8 @@ pub fn wear_down(edit ox: Ox, trick: Trick, power: Int) {
   while ox.tricks.power(trick) < power { ox.tricks.rest() }
 }
 
+pub fn hungry_for(ms: Int) -> Ox { Ox { hungry_ms: ms } }
+
 // Where he is four seconds after these tricks.
 fn position_after(take river: River, tricks: [Trick]) -> Point {
   var ox = Ox { speed: cruising_speed }
@@ -77,7 +79,7 @@ test "left alone, he turns aside for reeds, eats them and swims on" {
 }
 
 // How hard a clump would pull if it were right under his nose.
-fn appetite(ox: Ox) -> Int {
+pub fn appetite(ox: Ox) -> Int {
   pulls = ox.pulls(river_with(:reeds, ox.mouth().x, ox.mouth().y))
   pulls.filter(pull => pull.wish.urge == :reeds)[0].strength
 }
@@ -129,6 +131,34 @@ test "left alone, he swims round an eddy" {
 test "swift water speeds him up, and an eddy that he's driven into slows him" {
   expect position_after(river_with(:swift, 0.0, 300.0), []).y > 740.0
   expect position_after(river_with(:eddy, 0.0, 260.0), [:tail]).y < 500.0
+}
+
+// How fast he's going after two and a half seconds with a peach, in water that's all of this kind.
+fn chasing_speed_in(kind: Kind?) -> F64 {
+  var ox = Ox()
+  expect ox.feel(:peach)
+  for _ in 0..500 {
+    var river = if kind is some(it) { river_with(it, 0.0, ox.at.y + 45.0) } else { River {} }
+    ox.swim(edit river)
+  }
+
+  expect ox.at.x == 0.0
+  ox.speed.round()
+}
+
+// A dash is 250, swift water adds 110 to that, and an eddy leaves him 35%.
+test "he chases as fast as a dash in swift water, which adds no more, and an eddy drags him" {
+  expect chasing_speed_in(none) == 360.0 and chasing_speed_in(:swift) == 360.0
+  expect chasing_speed_in(:eddy) == 126.0
+}
+
+test "a peach straightens him out of a turn" {
+  var ox = Ox(), river = River {}
+  expect ox.feel(:left_ear)
+  swim_for(edit ox, edit river, 700)
+  expect ox.mind.heading == -full_turn and ox.feel(:peach)
+  swim_for(edit ox, edit river, 600)
+  expect ox.mind.heading == 0
 }
 
 test "a fresh tickle takes him away from his lunch, however hungry he is" {

@@ -6,7 +6,7 @@ pub const peach_count = 16
 const most_carried = 2
 const reach = 100.0
 
-pub type Place = afloat | carried | washed_away(at_ms: Int)
+pub type Place = afloat | carried | dangling | fed | washed_away(at_ms: Int)
 
 // `at` is where it floats, or used to.
 pub data Peach { key id: Int, at: Point, place: Place = :afloat }
@@ -23,6 +23,8 @@ pub fn Peaches.new(spots: [Point]) -> Peaches {
 
 pub fn Peaches.carried(self) -> Int { @list.count(peach => peach.place == :carried) }
 
+pub fn Peaches.is_one_dangling(self) -> Bool { @list.any(peach => peach.place == :dangling) }
+
 // Picks all that are in reach of this point, while there's room. Returns false if there were none.
 pub fn Peaches.pick(edit self, from: Point) -> Bool {
   before = @carried()
@@ -35,6 +37,16 @@ pub fn Peaches.pick(edit self, from: Point) -> Bool {
   }
 
   carried > before
+}
+
+pub fn Peaches.dangle(edit self) {
+  held = @list.find_where(peach => peach.place == :carried) else panic("his paws are empty")
+  @list[held].place = :dangling
+}
+
+pub fn Peaches.feed(edit self) {
+  offered = @list.find_where(peach => peach.place == :dangling) else panic("none is dangling")
+  @list[offered].place = :fed
 }
 
 pub fn Peaches.wash_away(edit self, at_ms: Int) {

@@ -51,7 +51,7 @@ test "he can't pick once he has set off from the ear, or has leapt from it" {
 }
 
 // He has just picked two from the left ear, in the first tick of the race.
-fn with_two(river: River) -> Race {
+pub fn with_two(river: River) -> Race {
   var race = among(river, List.filled(2, Point { x: left_ear_x }), standing_on: :left_ear)
   expect race.tick() == [Event.picked] and race.peaches.carried() == 2
   race

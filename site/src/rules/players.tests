@@ -22,7 +22,7 @@ pub fn play(take race: Race, player: Player) -> Race {
 
 // Call this before each tick, for a player who presses about two keys a second without looking.
 pub fn press_at_random(edit race: Race, edit rng: random.Rng) {
-  if rng.chance(0.01) { race.send_rat(Trick.all[rng.below(4)]) }
+  if rng.chance(0.01) { race.send_rat(Trick.all[rng.below(Trick.all.size)]) }
   if rng.chance(0.001) { _ = race.leap() }
 }
 

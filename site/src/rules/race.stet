@@ -19,7 +19,7 @@ const wave_warning_at = 640.0
 const crest_half_width = 12.0
 
 // Something that the page may want to say or play a sound for.
-pub type Event = heeded(Trick) | ignored(Trick) | picked | swept | splashed | landed(Animal)
+pub type Event = heeded(Trick) | ignored(Trick) | picked | fed | swept | splashed | landed(Animal)
 
 pub type Race {
   pub readonly crossing: Crossing,
@@ -64,9 +64,22 @@ spec fn Race.errand(self) -> Trick? {
   if @rat is :riding(on_back) { on_back.errand } else { none }
 }
 
-pub fn Race.send_rat(edit self, trick: Trick) {
-  claim if old @has_footing() { @errand() == trick } else { identical(self, old self) }
+// He needs a peach to dangle one, and has no paw free for another trick on the horns meanwhile.
+fn Race.can_try(self, trick: Trick) -> Bool {
+  if trick is :horns | :peach and @peaches.is_one_dangling() { return false }
+  trick != :peach or @peaches.carried() > 0
+}
 
+pub fn Race.send_rat(edit self, trick: Trick) {
+  spec is_in_vain = old ((trick == :peach and @peaches.carried() == 0)
+    or (trick is :horns | :peach and @peaches.is_one_dangling()))
+  claim if old @has_footing() and not is_in_vain {
+    @errand() == trick
+  } else {
+    identical(self, old self)
+  }
+
+  if not @can_try(trick) { return }
   if edit @rat is :riding(on_back) { on_back.send(trick) }
 }
 
@@ -145,11 +158,25 @@ pub fn Race.tick(edit self) -> List<Event> {
   var events = List<Event>()
   @clock_ms += tick_ms
   @roll_waves()
-  if not @ox.is_ashore() { @ox.swim(edit @river) }
+  if not @ox.is_ashore() {
+    @ox.swim(edit @river)
+    if is_time_to_feed(@ox, @rat) {
+      @ox.eat_peach()
+      @peaches.feed()
+      events.push(:fed)
+    }
+  }
+
   for edit rival in @rivals { rival.swim(@clock_ms, @ox.at) }
   if @move_rat() is some(event) { events.push(event) }
   if @pick_peaches() { events.push(:picked) }
   events + @record_arrivals()
+}
+
+// While a peach dangles, any errand takes the rat off the horns in this same tick.
+fn is_time_to_feed(ox: Ox, rat: Rat) -> Bool {
+  stays_on_horns = rat is :riding(on_back) and on_back.errand is none
+  ox.is_offered_peach() and (ox.is_owed_peach() or not stays_on_horns)
 }
 
 spec fn is_done(trick: Trick, events: [Event]) -> Bool {
@@ -217,7 +244,9 @@ fn Race.ride(edit self) -> Event? {
   }
 
   trick = try on_back.scamper()
-  if @ox.feel(trick) { :heeded(trick) } else { :ignored(trick) }
+  if not @ox.feel(trick) { return :ignored(trick) }
+  if trick == :peach { @peaches.dangle() }
+  :heeded(trick)
 }
 
 // Returns false if he picks none.

@@ -23,6 +23,8 @@ pub fn wear_down(edit race: Race, trick: Trick, power: Int) {
   ox.wear_down(edit race.ox, trick, power)
 }
 
+pub fn with_ox(take race: Race, ox: Ox, river: River) -> Race { Race { ..race, ox, river } }
+
 // He leaps, however far off the shore is.
 pub fn leap_early(edit race: Race) {
   race.rat = :leaping(Leap(race.rat.position(race.ox), race.ox.speed))
@@ -129,7 +131,9 @@ pub fn tick_for(edit race: Race, ms: Int) -> List<Event> {
   events
 }
 
-test "he ignores a trick that's ordered every second, until it has been rested" (trick: Trick) {
+test "he ignores a trick that's ordered every second, until it has been rested" {
+  // The peach has its own test, since pressing it again does nothing while one dangles.
+  trick = each(Trick.left_ear, Trick.right_ear, Trick.horns, Trick.tail)
   var race = on_open_water()
   for is_heeded in [true, true, true, false, false] {
     race.send_rat(trick)
@@ -230,7 +234,7 @@ test "a wave sweeps the rat off every place but the horns" (trick: Trick) {
   var race = Race { ..Race(:dawn, 1), river: River { waves: [Wave { id: 0, y: 700.0 }] } }
   race.send_rat(trick)
   events = tick_until_ox_at(edit race, 900.0)
-  expect events.count(event => event == :swept) == if trick == :horns { 0 } else { 1 }
+  expect events.count(event => event == :swept) == if trick is :horns | :peach { 0 } else { 1 }
 }
 
 test "no wave strikes without a second's warning" {

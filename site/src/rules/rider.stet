@@ -6,16 +6,16 @@ import ./units { tick_ms }
 
 // Where each trick is done, measured from the crown of the ox's head.
 pub table spot(trick: Trick) -> Point {
-  :left_ear  => Point { x: -92.0, y: 22.0 }
-  :right_ear => Point { x: 92.0, y: 22.0 }
-  :horns     => Point {}
-  :tail      => Point { y: -225.0 }
+  :left_ear        => Point { x: -92.0, y: 22.0 }
+  :right_ear       => Point { x: 92.0, y: 22.0 }
+  :horns or :peach => Point {}
+  :tail            => Point { y: -225.0 }
 }
 
 // How long the run there takes, from the horns.
 table run_ms(trick: Trick) -> Int {
   :left_ear or :right_ear => 180
-  :horns                  => 0
+  :horns or :peach        => 0
   :tail                   => 520
 }
 

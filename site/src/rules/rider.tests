@@ -29,7 +29,7 @@ test "he never jumps, however often he's sent somewhere else" (orders: List<(Tri
 test "a wave sweeps him off the ears and the tail, but not the horns" (trick: Trick) {
   var rider = Rider()
   _ = time_to(edit rider, trick)
-  expect rider.meet_wave() == (trick != :horns)
+  expect rider.meet_wave() == (trick is not :horns | :peach)
 }
 
 test "on his way to the tail, he's safe until he's halfway" {

@@ -1,8 +1,9 @@
-// The rat's four tricks, and how each one wears out with use and comes back with rest.
+// The rat's five tricks, and how each one wears out with use and comes back with rest.
 import ./units { Strength, tick_ms }
 
-// A trick is named for the place where it's done. Left and right are as the player sees them.
-pub type Trick = left_ear | right_ear | horns | tail
+// A trick is named for the place where it's done, but for the peach, which he dangles from the
+// horns. Left and right are as the player sees them.
+pub type Trick = left_ear | right_ear | horns | tail | peach
 
 const cost_of_use = 25
 const rest_begins_ms = 1_500
@@ -14,12 +15,12 @@ type Idle = Int where 0 <= it <= longest_rest_ms
 // What a trick had left after its last use, and how long ago that was.
 type Wear { remaining: Strength = 100, idle_ms: Idle = 0 }
 
-pub type Tricks { wear: List<Wear> } where wear.size == 4
+pub type Tricks { wear: List<Wear> } where wear.size == 5
 
 pub fn Tricks.new() -> Tricks {
   claim every trick: Trick { result.power(trick) == 100 }
 
-  Tricks { wear: List.filled(4, Wear {}) }
+  Tricks { wear: List.filled(5, Wear {}) }
 }
 
 // How strong the trick would be if it were done now.

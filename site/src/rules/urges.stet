@@ -54,16 +54,18 @@ table wish_for(trick: Trick) -> Wish {
   :right_ear => Wish { urge: :veer, side: :right }
   :horns     => Wish { urge: :steady }
   :tail      => Wish { urge: :dash }
+  :peach     => Wish { urge: :chase }
 }
 
 // A nudge keeps its strength for a little longer than a glance, so that it has time to work.
+// A peach keeps it until he's fed.
 pub fn Nudge.pull(self) -> Pull {
   claim result.strength <= @power and not result.wish.urge.is_his_own()
-  claim if @age_ms <= 350 { result.strength == @power }
-  claim if @age_ms >= 3_500 { result.strength == 0 }
+  claim if @age_ms <= 350 or @trick == :peach { result.strength == @power }
+  claim if @age_ms >= 3_500 and @trick != :peach { result.strength == 0 }
 
   ms_per_point = if @trick is :left_ear | :right_ear { 12 } else { 26 }
-  faded = max(0, @age_ms - 450) / ms_per_point
+  faded = if @trick == :peach { 0 } else { max(0, @age_ms - 450) / ms_per_point }
   Pull { wish: wish_for(@trick), strength: max(0, @power - faded) }
 }
 
