@@ -13,7 +13,7 @@ fn floating(tab: BrowserTab) -> List<Point> {
 fn carried(tab: BrowserTab) -> Int { tab.count(css(".rat .peach.carried")) }
 
 // Steers for the next peach as a player would, and waits on the ear that's nearer to it.
-fn pick_one(tab: BrowserTab) {
+pub fn pick_one(tab: BrowserTab) {
   had = carried(tab)
   wait_until(() => {
     if carried(tab) > had { return true }
@@ -102,7 +102,7 @@ test "E or the button dangles a peach, which shows in his eyes, his thought and 
   wait(300ms)
   expect on_button(tab) == ["1"] and carried(tab) == 1 and gauge(tab, ".for-peach") == 75
   expect tab.texts(css(".strongest .name")) == ["Chase peach"] and gauge(tab, ".strongest") == 100
-  expect tab.count(css(".thought.urge-chase .fruit")) == 1
+  expect tab.count(css(".thought.urge-chase .fruit")) == 1 and tab.count(css(".dangling")) == 1
   expect tab.attribute(css(".ox .pupils circle:first-child"), "stroke") == "#ff7088"
 
   wait(1s)
@@ -116,10 +116,29 @@ test "E or the button dangles a peach, which shows in his eyes, his thought and 
 
   wait(1_750ms)
   expect gauge(tab, ".for-peach") == 90 and not tab.is_visible("Chase peach")
+  expect tab.count(css(".dangling")) == 0
   tab.press("e")
   wait(100ms)
   expect gauge(tab, ".for-peach") == 65 and gauge(tab, ".urge-chase") == 90
   expect on_button(tab) == ["0"] and tab.is_disabled("Peach")
+}
+
+test "the peach hangs before his nose, and the keys still work once its button is disabled" {
+  set_time_limit(240s)
+  tab = start_race()
+  tab.set_frame_rate(10)
+  pick_one(tab)
+  tab.click("Peach")
+  wait(1s)
+  (peach, ox) = (tab.bounding_box(css(".dangling .fruit")), tab.bounding_box(css(".ox")))
+  expect peach.y + peach.height / 2.0 > ox.y + ox.height and tab.is_disabled("Peach")
+  expect ox.x < peach.x and peach.x + peach.width < ox.x + ox.width
+
+  tab.press("up")
+  wait(100ms)
+  expect tab.count(css(".dangling")) == 0
+  wait(500ms)
+  expect gauge(tab, ".for-tail") == 75
 }
 
 test "sixteen peaches float by in pairs, and stay where they are if nobody picks them" {

@@ -1,5 +1,6 @@
 import random
 import test_tabs { BoundingBox, BrowserTab, css, wait }
+import ./peaches { pick_one }
 import ./reading { near_the_shore, position, rotation, start_race, wait_for_the_leap, wait_until }
 import ./rules/ox { muzzle_length }
 import ./rules/point { Point }
@@ -178,6 +179,42 @@ test "in any window, nothing lies over any place where the ox or the ring can be
   }
 
   expect spoiled == [] and cramped == []
+}
+
+test "in any window, a chase for the shore leaves the ring in sight and the panels as they were" {
+  set_time_limit(600s)
+  tab = start_race()
+  tab.set_frame_rate(10)
+  buttons_at_start = windows().map(((width, height)) => {
+    tab.resize(width, height)
+    tab.bounding_boxes(css("button"))
+  })
+
+  pick_one(tab)
+  tab.press("down")
+  wait(20s)
+  wait_until(() => position(tab, ".ox").y > shore_y - 900.0)
+  tab.press("e")
+  wait_until(() => tab.is_visible("Leap now!"))
+  expect tab.texts(css(".strongest .name")) == ["Chase peach"]
+  ring = position(tab, ".landing")
+  expect ring.y - position(tab, ".ox").y > 450.0
+
+  var spoiled = List<(Int, Int)>()
+  for i, (width, height) in windows() {
+    tab.resize(width, height)
+    expect tab.bounding_boxes(css("button")) == buttons_at_start[i]
+    is_legible = are_panels_readable(tab) and not tab.overflows_horizontally(css(".opinions .name"))
+    watched = tab.bounding_boxes(css(".landing, .dangling, {whole_ox}"))
+    if not is_legible or not are_in_sight(tab, watched) { spoiled.push((width, height)) }
+  }
+
+  expect spoiled == []
+  tab.press("space")
+  wait(100ms)
+  expect tab.count(css(".dangling")) == 0
+  wait(700ms)
+  expect position(tab, ".rat.is-cheering") == ring
 }
 
 test "in any window, neither marker hides the other when they're level" {

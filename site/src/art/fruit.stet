@@ -21,6 +21,15 @@ pub view FloatingPeach(at: Point) {
   </g>
 }
 
+// This is drawn from the crown of the ox's head. The string runs between his eyes, and hides
+// neither.
+pub view DanglingPeach() {
+  <g class="peach dangling">
+    <path class="string" d="M0-8V128"/>
+    <g transform="translate(0 142)"><Fruit/></g>
+  </g>
+}
+
 const spill_ms = 1_400
 
 // Those that a wave has just taken tumble away on either side of the rat. They keep level with him,

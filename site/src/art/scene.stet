@@ -57,6 +57,7 @@ pub view Scene(race: Race, news: Event?, on.touch: Trick) {
       <g class="ox" transform={pose(race.ox)}>
         <ox_figure.HighParts gaze={race.ox.mind.gaze} is_chewing={race.ox.is_eating(race.river)}/>
       </g>
+      if race.peaches.is_one_dangling() { <g transform={pose(race.ox)}><fruit.DanglingPeach/></g> }
       if not race.ox.is_ashore() {
         <Thinking ox={race.ox} is_unimpressed={news is some(:ignored(_))}/>
       }

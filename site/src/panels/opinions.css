@@ -4,7 +4,7 @@ ul { display: grid; margin: 0; padding: 0; list-style: none; }
 
 li {
   display: grid;
-  grid-template-columns: 5.6rem 1fr;
+  grid-template-columns: 6.1rem 1fr;
   align-items: center;
   margin: 0;
   padding: 0.1rem 0.4rem;
@@ -24,6 +24,7 @@ li {
 @media (max-width: 660px) and (orientation: portrait) {
   .opinions { padding: 0.2rem; font-size: 0.78rem; }
   h2 { display: none; }
-  ul { grid-template-columns: repeat(4, minmax(0, 1fr)); }
-  li { grid-template-columns: minmax(0, 1fr); padding: 0 0.3rem 0.3rem; text-align: center; }
+  ul { grid-template-columns: repeat(3, minmax(0, 1fr)) minmax(5.6rem, 1fr); }
+  li { grid-template-columns: minmax(0, 1fr); padding: 0 0.1rem 0.3rem; text-align: center; }
+  .gauge { margin-inline: 0.2rem; }
 }
