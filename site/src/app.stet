@@ -38,7 +38,7 @@ view Page() {
     if game.phase == :waiting {
       <Welcome/>
     } else if game.phase == :finished and game.calendar is some(calendar) {
-      <Results calendar={calendar}>
+      <Results calendar={calendar} tally={game.race.peaches.tally()}>
         <button class="primary" on.click={game.race_again()}>"Race again"</button>
         <button on.click={game.line_up(game.race.crossing)}>"Choose a crossing"</button>
       </Results>

@@ -141,6 +141,35 @@ test "the peach hangs before his nose, and the keys still work once its button i
   expect gauge(tab, ".for-tail") == 75
 }
 
+test "the calendar's page gives the tally, and the next race starts afresh" {
+  set_time_limit(400s)
+  tab = start_race()
+  tab.set_frame_rate(10)
+  pick_one(tab)
+  get_swept(tab)
+  for _ in 0..3 {
+    pick_one(tab)
+    tab.press("e")
+    wait(300ms)
+
+    // Leaving the horns feeds the ox before he has raced past the next pair.
+    tab.press("up")
+    wait(100ms)
+  }
+
+  pick_one(tab)
+  tab.press("down")
+  wait_until(() => tab.is_visible("Race again"))
+  expect tab.texts(css(".tally")) == ["Peaches: 3 fed, 1 washed away, 1 kept, 11 missed"]
+  expect carried(tab) == 1
+
+  tab.click("Race again")
+  expect carried(tab) == 0 and on_button(tab) == ["0"]
+  wait(60s)
+  wait_until(() => tab.is_visible("Race again"))
+  expect tab.texts(css(".tally")) == ["Peaches: 0 fed, 0 washed away, 0 kept, 16 missed"]
+}
+
 test "sixteen peaches float by in pairs, and stay where they are if nobody picks them" {
   set_time_limit(120s)
   tab = start_race()

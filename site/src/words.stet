@@ -1,5 +1,6 @@
 // How places, times and results are written.
 import ./rules/calendar { Calendar }
+import ./rules/peaches { Tally }
 import ./rules/zodiac { Animal }
 
 // `place` counts from 0, and is less than 12.
@@ -22,6 +23,11 @@ pub fn verdict(calendar: Calendar) -> Text {
     (_, 0) => "The Ox did the swimming, and this time he gets the credit."
     else => "From now on, the years begin with the {calendar.places[0].animal.title}."
   }
+}
+
+pub fn peach_tally(tally: Tally) -> Text {
+  Tally { fed, washed_away, kept, missed } = tally
+  "Peaches: {fed} fed, {washed_away} washed away, {kept} kept, {missed} missed"
 }
 
 pub fn sign_change(before: Animal, after: Animal) -> Text {

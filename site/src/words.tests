@@ -5,6 +5,9 @@ expect seconds(41_055) == "41.05 s"
 expect sign_change(:dog, :ox) == "You were a Dog. Now you're an Ox!"
 expect sign_change(:pig, :pig) == "You're still a Pig."
 
+expect peach_tally(Tally { fed: 4, washed_away: 2, kept: 1, missed: 9 })
+  == "Peaches: 4 fed, 2 washed away, 1 kept, 9 missed"
+
 fn verdict_when_led_by(leaders: [Animal]) -> Text {
   var arrivals = Arrivals()
   for animal in leaders + Animal.all { arrivals.record(animal, 0) }

@@ -35,6 +35,8 @@ li::before { content: counter(place); counter-increment: place; min-width: 1.1re
 .yours { background: var(--gold); }
 .time { margin-left: auto; font-size: 0.8rem; font-variant-numeric: tabular-nums; white-space: nowrap; }
 
+.tally { margin: 0; font-weight: 700; }
+
 .birthday { display: grid; grid-template-columns: auto 1fr; align-items: center; gap: 0.4rem 0.75rem; padding: 0.5rem 0.75rem; border-radius: var(--radius); background: var(--paper-shade); }
 label { display: flex; align-items: center; gap: 0.5rem; white-space: nowrap; }
 input { width: 4.4rem; }

@@ -2,10 +2,11 @@
 import ../art/faces { Portrait }
 import ../art/wheel { Wheel }
 import ../rules/calendar { Calendar }
+import ../rules/peaches { Tally }
 import ../rules/zodiac { Animal, place_of_year }
-import ../words { ordinal, seconds, sign_change, verdict }
+import ../words { ordinal, peach_tally, seconds, sign_change, verdict }
 
-pub view Results(calendar: Calendar, children: view()) {
+pub view Results(calendar: Calendar, tally: Tally, children: view()) {
   // The focus goes here and not to a button, which a late press of Space would set off.
   <section class="results" aria-label="The new calendar" tabindex="-1" autofocus>
     <div class="paper scroll">
@@ -24,6 +25,7 @@ pub view Results(calendar: Calendar, children: view()) {
             </li>
           }
         </ol>
+        <p class="tally">{peach_tally(tally)}</p>
         <Birthday calendar={calendar}/>
         <div class="row">children()</div>
       </div>

@@ -1,6 +1,6 @@
 import ./mind { Pull, Wish }
 import ./ox { appetite, hungry_for }
-import ./peaches { Place, with_two }
+import ./peaches { Place, Tally, with_two }
 import ./point { Point }
 import ./race { Event, Race, among, tick_for, tick_until_ox_at, wear_down, with_ox }
 import ./river { Feature, River, Wave, shore_y }
@@ -141,6 +141,7 @@ test "he's fed as he lands, and the rat keeps his other peach" {
   _ = press(edit race, :peach)
   _ = tick_for(edit race, 1_000)
   expect race.is_ashore(:rat) and places(race) == [Place.fed, :carried]
+  expect race.peaches.tally() == Tally { fed: 1, washed_away: 0, kept: 1, missed: 14 }
 }
 
 test "a wave takes neither peach from a rat who's dangling one, and the dangle goes on" {

@@ -54,3 +54,15 @@ pub fn Peaches.wash_away(edit self, at_ms: Int) {
     if peach.place == :carried { peach.place = :washed_away(at_ms) }
   }
 }
+
+pub data Tally { fed: Int, washed_away: Int, kept: Int, missed: Int }
+
+// This is for the finish, by when none is dangling.
+pub fn Peaches.tally(self) -> Tally {
+  Tally {
+    fed: @list.count(peach => peach.place == :fed),
+    washed_away: @list.count(peach => peach.place is :washed_away(_)),
+    kept: @carried(),
+    missed: @list.count(peach => peach.place == :afloat),
+  }
+}
