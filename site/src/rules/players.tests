@@ -1,9 +1,10 @@
 // Stand-ins for people, which play whole races in the tests.
 import random
 import ./race { Race }
+import ./rider { Rider }
 import ./tricks { Trick }
 
-pub type Player = idle | mashing | skilled
+pub type Player = idle | mashing | tickling | skilled
 
 // Plays until everyone is ashore, with five moves a second at most.
 pub fn play(take race: Race, player: Player) -> Race {
@@ -29,23 +30,31 @@ pub fn press_at_random(edit race: Race, edit rng: random.Rng) {
 fn next_move(race: Race, player: Player) -> Trick? {
   :riding(rider) = race.rat else return none
   if player == :mashing { return :tail }
-  if race.is_wave_near() or race.possible_leap() is not none {
-    return if rider.path == :horns { none } else { :horns }
-  }
 
-  if rider.errand is not none { return none }
-  if way_to_swift_water(race) is some(ear) {
-    return if race.ox.mind.gaze.urge == :veer or race.ox.is_tired_of(ear) { none } else { ear }
-  }
-
-  if race.ox.tricks.power(:tail) >= 95 { return :tail }
-  is_straying = race.ox.mind.gaze.urge is :reeds | :veer
-  if is_straying and race.ox.tricks.power(:horns) >= 75 { :horns } else { none }
+  // A leap from the tail is too short to beat the ox.
+  if race.possible_leap() is not none { return if rider.path == :horns { none } else { :horns } }
+  if player == :skilled { return skilled_move(race, rider) }
+  if race.ox.tricks.power(:tail) == 100 { :tail } else { none }
 }
 
-fn way_to_swift_water(race: Race) -> Trick? {
-  ox = race.ox.at
-  ahead = race.river.features.filter(it => it.kind == :swift and 100.0 < it.at.y - ox.y < 600.0)
-  offset = (try ahead.min_by(it => (it.at.x - ox.x).abs())).at.x - ox.x
-  if offset < -170.0 { :left_ear } else if offset > 170.0 { :right_ear } else { none }
+// He dangles each peach as soon as he can, shelters from waves, and tickles between peaches.
+fn skilled_move(race: Race, rider: Rider) -> Trick? {
+  if rider.errand is not none or race.peaches.is_one_dangling() { return none }
+  ox = race.ox
+  if race.peaches.carried() > 0 and ox.tricks.power(:peach) >= 60 { return :peach }
+  if race.river.waves.any(wave => -240.0 < wave.y - ox.at.y < 330.0) {
+    return if rider.is_low() { :horns } else { none }
+  }
+
+  ahead = race.peaches.list.filter(it => it.place == :afloat and -40.0 < it.at.y - ox.at.y < 380.0)
+  if ahead.min_by(it => it.at.distance_to(ox.at)) is some(peach) {
+    offset = peach.at.x - ox.at.x
+    ear: Trick = if offset < 0.0 { :left_ear } else { :right_ear }
+    is_far = offset.abs() > 170.0
+    if is_far and ox.mind.gaze.urge != :veer { return ear }
+    if peach.at.y - ox.at.y < 150.0 { return if rider.path == ear { none } else { ear } }
+    if is_far { return none }
+  }
+
+  if ox.tricks.power(:tail) >= 95 { :tail } else { none }
 }

@@ -277,3 +277,16 @@ test "doing nothing loses, and so does doing one trick over and over" {
   race = play(Race(:dawn, each(0..3)), each(Player.idle, Player.mashing))
   expect calendar_of(race).place_of(:rat) >= 6
 }
+
+fn wins_of_40(crossing: Crossing, player: Player) -> Int {
+  List.filled_by(40, i => i).count(seed => {
+    calendar_of(play(Race(crossing, seed), player)).place_of(:rat) == 0
+  })
+}
+
+test "Night calls for peaches, and Dawn can still be won by the tail alone" {
+  set_time_limit(400s)
+  expect wins_of_40(:night, :tickling) <= 8
+  expect wins_of_40(:night, :skilled) >= 20
+  expect wins_of_40(:dawn, :tickling) >= 30
+}

@@ -11,8 +11,8 @@ pub const half_width = 660.0
 // A rival's time is multiplied by `rival_percent`, so a lower one makes a harder race.
 pub table Crossing | title: Str | blurb: Str                 | wave_gap: F64 | rival_percent: Int {
   dawn             | "Dawn"     | "Few waves, sleepy rivals" | 3_600.0       | 130
-  dusk             | "Dusk"     | "Choppy, and a real race"  | 2_700.0       | 116
-  night            | "Night"    | "High water, no mercy"     | 2_150.0       | 106
+  dusk             | "Dusk"     | "Choppy, and a real race"  | 2_700.0       | 109
+  night            | "Night"    | "High water, no mercy"     | 2_150.0       | 100
 }
 
 // Each crossing is harder than the last.
