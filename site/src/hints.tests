@@ -1,6 +1,8 @@
 import random
 import ./rules/players { press_at_random }
-import ./rules/river { Crossing }
+import ./rules/point { Point }
+import ./rules/race { among, tick_for, tick_until_ox_at }
+import ./rules/river { Crossing, River, Wave }
 
 test "the lunch hint shows while he's stopped at the reeds, and goes when he's tickled" {
   var race = Race(:dawn, each(0..3))
@@ -34,4 +36,38 @@ test "the eddy hint shows when he's driven into one" {
   }
 
   expect hint_for(race, none) == :eddy
+}
+
+test "hints teach picking as a peach nears, and then dangling, each until he has done it" {
+  spots = [2_000.0, 2_400.0, 3_600.0].map(y => Point { x: -150.0, y })
+  var race = among(River {}, spots, standing_on: :left_ear)
+  for (y, hint) in [(1_400.0, none), (1_600.0, some(Hint.pick)), (2_000.0, some(Hint.dangle))] {
+    _ = tick_until_ox_at(edit race, y)
+    expect hint_for(race, none) == hint
+  }
+
+  _ = tick_until_ox_at(edit race, 2_400.0)
+  race.send_rat(:peach)
+  _ = tick_for(edit race, 200)
+  for _ in 0..10 {
+    expect race.peaches.carried() == 1 and hint_for(race, none) is none
+    _ = tick_for(edit race, 500)
+  }
+}
+
+test "a wave's warning and the leap's come before either lesson" {
+  (y, is_carrying, expected) = each(
+    (2_000.0, false, Hint.wave),
+    (2_000.0, true, Hint.wave),
+    (7_510.0, false, Hint.aim),
+    (7_510.0, true, Hint.aim),
+  )
+  var spots: List<Point> = [Point { x: 300.0, y: y + 200.0 }]
+  if is_carrying { spots.push(Point { x: -92.0 }) }
+  var race = among(River { waves: [Wave { id: 0, y: 4_700.0 }] }, spots, standing_on: :left_ear)
+  _ = race.tick()
+  race.send_rat(:horns)
+  _ = tick_until_ox_at(edit race, y)
+  expect peach_lesson(race) == if is_carrying { :dangle } else { :pick }
+  expect hint_for(race, none) == expected
 }

@@ -1,5 +1,5 @@
 import test_tabs { BrowserTab, css, wait }
-import ./reading { gauge, position, start_race, wait_until }
+import ./reading { gauge, position, open_muted, start_race, wait_until }
 import ./rules/point { Point }
 
 with test_tabs
@@ -168,6 +168,17 @@ test "the calendar's page gives the tally, and the next race starts afresh" {
   wait(60s)
   wait_until(() => tab.is_visible("Race again"))
   expect tab.texts(css(".tally")) == ["Peaches: 0 fed, 0 washed away, 0 kept, 16 missed"]
+}
+
+test "the welcome page explains peaches, and hints teach picking and then dangling" {
+  set_time_limit(120s)
+  tab = open_muted()
+  expect tab.has_text(css(".welcome"), "Pick peaches from an ear. You can carry two. Press E")
+  tab.click("Start the race")
+  wait_until(() => tab.is_visible("Stand on an ear to pick a peach as it passes."))
+  pick_one(tab)
+  tab.press("down")
+  wait_until(() => tab.is_visible("Press Peach to dangle one before his nose."))
 }
 
 test "sixteen peaches float by in pairs, and stay where they are if nobody picks them" {

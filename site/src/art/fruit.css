@@ -1,4 +1,5 @@
 .fruit { stroke: var(--ink); stroke-width: 3; }
+.picture { flex: none; width: 1.5rem; overflow: visible; }
 .halo { fill: #fff3cf; fill-opacity: 0.4; stroke: #fff3cf; stroke-width: 3; }
 .bobbing { animation: nod 0.9s ease-in-out infinite alternate; }
 .string { stroke: var(--paper); stroke-width: 3; }

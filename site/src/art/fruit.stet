@@ -13,6 +13,11 @@ pub view Fruit() {
   </g>
 }
 
+// A peach as a picture of its own, for use among text.
+pub view PeachPicture() {
+  <svg class="picture" viewBox="-30 -33 60 60" aria-hidden="true"><Fruit/></svg>
+}
+
 // The halo is the same at any hour, so that it stands out from dark water too.
 pub view FloatingPeach(at: Point) {
   <g class="peach afloat" transform={move_to(at)}>

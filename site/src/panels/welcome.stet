@@ -1,5 +1,6 @@
 // The first screen: the tale, how to play, and a choice of crossing.
 import icons { Icon }
+import ../art/fruit { PeachPicture }
 import ../game
 import ../rules/river { Crossing }
 import ../words { ordinal, seconds }
@@ -45,7 +46,16 @@ pub view HowToPlay() {
     <Tip icon={icons.eye} lead="Watch his eyes.">
       "He loves reeds, hates eddies, and ignores a trick that you overuse."
     </Tip>
-    <Tip icon={icons.waves} lead="Waves wash his ears and tail.">"Shelter on the horns."</Tip>
+    <li>
+      <PeachPicture/>
+      <span>
+        <strong>"Pick peaches from an ear. "</strong>
+        "You can carry two. Press E or Peach to dangle one, and he'll chase it."
+      </span>
+    </li>
+    <Tip icon={icons.waves} lead="Waves wash his ears and tail.">
+      "Shelter on the horns, or lose your peaches."
+    </Tip>
     <Tip icon={icons.flag} lead="You get one leap.">"Take it when the ring reaches the sand."</Tip>
   </ul>
 }
