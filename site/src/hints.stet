@@ -25,11 +25,12 @@ pub fn hint_for(race: Race, news: Event?) -> Hint? {
   if race.rat is :paddling(_) { return :short }
   if race.rat is not :riding(_) { return none }
   if not race.has_footing() { return :swept }
-  if race.possible_leap() is some(leap) {
-    return if leap.reaches_shore() { :leap } else { :aim }
-  }
+  leap = race.possible_leap()
+  if leap?.reaches_shore() == true { return :leap }
 
+  // A chase can open the leap before the last wave has cleared his tail.
   if race.is_wave_near() { return :wave }
+  if leap is not none { return :aim }
   if news is some(:ignored(_)) { return :bored }
   if race.ox.is_eating(race.river) { return :eating }
   if race.river.has(:eddy, race.ox.mouth()) { return :eddy }

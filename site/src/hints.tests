@@ -1,7 +1,7 @@
 import random
 import ./rules/players { press_at_random }
 import ./rules/point { Point }
-import ./rules/race { among, tick_for, tick_until_ox_at }
+import ./rules/race { among, tick_for, tick_until_ox_at, with_ox }
 import ./rules/river { Crossing, River, Wave }
 
 test "the lunch hint shows while he's stopped at the reeds, and goes when he's tickled" {
@@ -70,4 +70,24 @@ test "a wave's warning and the leap's come before either lesson" {
   _ = tick_until_ox_at(edit race, y)
   expect peach_lesson(race) == if is_carrying { :dangle } else { :pick }
   expect hint_for(race, none) == expected
+}
+
+// The last wave there can be is 1,000 ahead as the ox passes 6,700, and a chase gets him to where
+// the leap opens before it has cleared his tail.
+test "a wave's warning lasts until it has passed, even if a chase has opened the leap by then" {
+  var race = among(River {}, [Point { x: -92.0 }], standing_on: :left_ear)
+  _ = tick_until_ox_at(edit race, 6_450.0)
+  race.send_rat(:peach)
+  _ = tick_until_ox_at(edit race, 6_700.0)
+  race = with_ox(race, race.ox, River { waves: [Wave { id: 0, y: 7_695.0 }] })
+  _ = tick_until_ox_at(edit race, 7_350.0)
+  race.send_rat(:tail)
+  var last_hint: Hint? = none
+  while race.has_footing() {
+    expect not race.ox.is_ashore()
+    last_hint = hint_for(race, none)
+    _ = race.tick()
+  }
+
+  expect race.possible_leap() is none and race.ox.at.y > 7_500.0 and last_hint == :wave
 }
