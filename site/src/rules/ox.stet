@@ -119,6 +119,16 @@ pub spec fn Ox.has_rested(self, before: Ox) -> Bool {
   @nudge.has_aged(before.nudge) and every trick: Trick { @tricks.has_rested(trick, before.tricks) }
 }
 
+// A tick has passed with no trick, and he has been fed in it.
+pub spec fn Ox.has_been_fed(self, before: Ox) -> Bool {
+  @nudge.power == 0
+    and @hungry_ms == 0
+    and every trick: Trick { @tricks.has_rested(trick, before.tricks) }
+}
+
+// How long ago he heeded the last trick.
+pub spec fn Ox.nudged_ms(self) -> Int { @nudge.age_ms }
+
 // A tick has passed, and ended with this trick. Unless he's tired of it, it's now the rat's pull on
 // him, and is only as strong as the trick was.
 pub spec fn Ox.has_felt(self, trick: Trick, before: Ox) -> Bool {

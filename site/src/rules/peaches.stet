@@ -8,15 +8,33 @@ const reach = 100.0
 
 pub type Place = afloat | carried | dangling | fed | washed_away(at_ms: Int)
 
+// A peach only goes forward, a step at a time, so none is picked or fed twice.
+spec fn Place.may_become(self, next: Place) -> Bool {
+  match (self, next) {
+    (:afloat, :carried) | (:carried, :dangling | :washed_away(_)) | (:dangling, :fed) => true
+    else => self == next
+  }
+}
+
 // `at` is where it floats, or used to.
 pub data Peach { key id: Int, at: Point, place: Place = :afloat }
 
 pub type Peaches { pub readonly list: List<Peach> }
   claim @list.size == 16
   claim @list.count(peach => peach.place == :carried) <= 2
+  claim @list.count(peach => peach.place == :dangling) <= 1
+
+// They're the same peaches, and each is where it was or one step on.
+pub spec fn Peaches.may_become(self, next: Peaches) -> Bool {
+  every i, peach in @list {
+    identical(next.list[i], Peach { ..peach, place: next.list[i].place })
+      and peach.place.may_become(next.list[i].place)
+  }
+}
 
 pub fn Peaches.new(spots: [Point]) -> Peaches {
   require spots.size == peach_count
+  claim every peach in result.list { peach.place == :afloat }
 
   Peaches { list: List.filled_by(peach_count, id => Peach { id, at: spots[id] }) }
 }
@@ -27,9 +45,27 @@ pub fn Peaches.is_one_dangling(self) -> Bool { @list.any(peach => peach.place ==
 
 // Picks all that are in reach of this point, while there's room. Returns false if there were none.
 pub fn Peaches.pick(edit self, from: Point) -> Bool {
+  claim (old self).may_become(self)
+  claim every i, peach in @list {
+    is_in_reach = old @list[i].place == :afloat and peach.at.distance_to(from) <= 100.0
+    if peach.place == old @list[i].place { not is_in_reach or @carried() == 2 } else { is_in_reach }
+  }
+
   before = @carried()
   var carried = before
-  for edit peach in @list {
+  for checked, edit peach in @list {
+    invariant carried == @list.count(it => it.place == :carried) and carried <= most_carried
+    invariant every i, now in @list {
+      was = old @list[i]
+      is_in_reach = i < checked and was.place == :afloat and was.at.distance_to(from) <= reach
+      identical(now, Peach { ..was, place: now.place })
+        and if now.place == was.place {
+          not is_in_reach or carried == most_carried
+        } else {
+          is_in_reach and now.place == :carried
+        }
+    }
+
     if carried < most_carried and peach.place == :afloat and peach.at.distance_to(from) <= reach {
       peach.place = :carried
       carried += 1
@@ -40,11 +76,15 @@ pub fn Peaches.pick(edit self, from: Point) -> Bool {
 }
 
 pub fn Peaches.dangle(edit self) {
+  proved require @carried() > 0 and not @is_one_dangling()
+
   held = @list.find_where(peach => peach.place == :carried) else panic("his paws are empty")
   @list[held].place = :dangling
 }
 
 pub fn Peaches.feed(edit self) {
+  proved require @is_one_dangling()
+
   offered = @list.find_where(peach => peach.place == :dangling) else panic("none is dangling")
   @list[offered].place = :fed
 }
@@ -59,6 +99,8 @@ pub data Tally { fed: Int, washed_away: Int, kept: Int, missed: Int }
 
 // This is for the finish, by when none is dangling.
 pub fn Peaches.tally(self) -> Tally {
+  claim @is_one_dangling() or result.fed + result.washed_away + result.kept + result.missed == 16
+
   Tally {
     fed: @list.count(peach => peach.place == :fed),
     washed_away: @list.count(peach => peach.place is :washed_away(_)),

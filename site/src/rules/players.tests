@@ -32,7 +32,10 @@ fn next_move(race: Race, player: Player) -> Trick? {
   if player == :mashing { return :tail }
 
   // A leap from the tail is too short to beat the ox.
-  if race.possible_leap() is not none { return if rider.path == :horns { none } else { :horns } }
+  if race.possible_leap() is not none {
+    return if rider.path == :horns { none } else { :horns }
+  }
+
   if player == :skilled { return skilled_move(race, rider) }
   if race.ox.tricks.power(:tail) == 100 { :tail } else { none }
 }
@@ -52,7 +55,10 @@ fn skilled_move(race: Race, rider: Rider) -> Trick? {
     ear: Trick = if offset < 0.0 { :left_ear } else { :right_ear }
     is_far = offset.abs() > 170.0
     if is_far and ox.mind.gaze.urge != :veer { return ear }
-    if peach.at.y - ox.at.y < 150.0 { return if rider.path == ear { none } else { ear } }
+    if peach.at.y - ox.at.y < 150.0 {
+      return if rider.path == ear { none } else { ear }
+    }
+
     if is_far { return none }
   }
 

@@ -36,12 +36,20 @@ pub type Race {
   claim has_all_ten(@rivals)
   // There's no way back onto the ox or into the air, so there's no second leap.
   claim every method { (old @rat).may_become(@rat) }
+  // Each peach has one place, and only ever moves on from it.
+  claim every method { (old @peaches).may_become(@peaches) }
+  // The ox has the urge for a peach just while one dangles, and never has to wait over 3 s for it.
+  claim @ox.is_offered_peach() == @peaches.is_one_dangling()
+  claim if @ox.is_offered_peach() { @ox.nudged_ms() < 3_000 and not @ox.is_ashore() }
+  claim if @ox.is_offered_peach() and @rat is :riding(_) { @waits_on_the_horns() }
+  claim if @errand() == :peach { @peaches.carried() > 0 }
   // The player's orders move only the rat. The ox's mind, his tricks and all else wait for a tick.
   claim every pub method except [tick] { identical(self, Race { ..old self, rat: @rat }) }
 
 pub fn Race.new(crossing: Crossing, seed: Int) -> Race {
   claim every trick: Trick { result.ox.tricks.power(trick) == 100 }
   claim result.has_footing() and result.arrivals.list.is_empty()
+  claim every peach in result.peaches.list { peach.place == :afloat }
 
   // The rat has no errand, and no pull on the ox, until the player gives an order.
   claim result.errand() is none
@@ -58,6 +66,17 @@ pub fn Race.new(crossing: Crossing, seed: Int) -> Race {
 pub fn Race.is_ashore(self, animal: Animal) -> Bool { @distance(animal) >= shore_y }
 
 pub fn Race.has_footing(self) -> Bool { @rat is :riding(on_back) and not on_back.is_clinging() }
+
+fn Race.stands_on_an_ear(self) -> Bool { @rat is :riding(on_back) and on_back.stands_on_an_ear() }
+
+spec fn Race.is_on_the_horns(self) -> Bool {
+  @rat is :riding(on_back) and on_back.is_on_the_horns()
+}
+
+// He's there with no trick to do, though he may be about to leave.
+spec fn Race.waits_on_the_horns(self) -> Bool {
+  @is_on_the_horns() and @errand() is not some(:horns | :peach)
+}
 
 // The trick that the rat is on his way to do.
 spec fn Race.errand(self) -> Trick? {
@@ -142,6 +161,7 @@ pub fn Race.tick(edit self) -> List<Event> {
   claim @errand() is none or @errand() == old @errand() or @ox.is_ashore()
   claim old @ox.is_ashore()
     or @ox.has_rested(old @ox)
+    or (old @ox.is_offered_peach() and @ox.has_been_fed(old @ox))
     or any trick: Trick { is_done(trick, result) }
   claim every trick: Trick {
     if is_done(trick, result) {
@@ -150,6 +170,29 @@ pub fn Race.tick(edit self) -> List<Event> {
         and @ox.has_felt(trick, old @ox)
         and result.has(:heeded(trick)) == ((old @ox.tricks).next_power(trick) > 30)
     }
+  }
+
+  // He picks all that he has room for within 100, if he stands on an ear, and nothing otherwise.
+  claim every i, peach in @peaches.list {
+    is_in_reach = @stands_on_an_ear() and peach.at.distance_to(@rat.position(@ox)) <= 100.0
+    if old @peaches.list[i].place == :afloat {
+      if peach.place == :afloat { not is_in_reach or @peaches.carried() == 2 } else { is_in_reach }
+    }
+  }
+
+  // A peach leaves his paws only for a wave that sweeps him, which leaves him none, or for the ox.
+  claim if result.has(:swept) { @peaches.carried() == 0 and not @has_footing() }
+  claim every i, peach in @peaches.list {
+    if old @peaches.list[i].place == :carried and peach.place != :carried {
+      result.has(if peach.place == :dangling { :heeded(:peach) } else { :swept })
+    }
+  }
+
+  // A dangle goes on just until its 3 s are up, the rat leaves the horns or the ox lands.
+  claim if old @peaches.is_one_dangling() {
+    goes_on = @is_on_the_horns() and old @ox.nudged_ms() + 5 < 3_000 and not @ox.is_ashore()
+    @peaches.is_one_dangling() == goes_on
+      and if goes_on { @ox.has_rested(old @ox) } else { @ox.has_been_fed(old @ox) }
   }
 
   // The leap is the player's to take, until the ox has landed.
@@ -168,8 +211,30 @@ pub fn Race.tick(edit self) -> List<Event> {
   }
 
   for edit rival in @rivals { rival.swim(@clock_ms, @ox.at) }
+  spec rested = @ox
+  prove if not old @ox.is_ashore() {
+    rested.has_rested(old @ox) or (old @ox.is_offered_peach() and rested.has_been_fed(old @ox))
+  }
+
+  prove identical(@rat, old @rat)
+  prove every event in events { event == :fed }
   if @move_rat() is some(event) { events.push(event) }
-  if @pick_peaches() { events.push(:picked) }
+  prove if old @ox.is_offered_peach() { identical(@ox, rested) }
+  prove every trick: Trick {
+    if is_done(trick, events) { rested.has_rested(old @ox) }
+  }
+
+  prove every trick: Trick {
+    if is_done(trick, events) { @ox.has_felt(trick, old @ox) }
+  }
+
+  prove every trick: Trick {
+    if is_done(trick, events) {
+      events.has(:heeded(trick)) == ((old @ox.tricks).next_power(trick) > 30)
+    }
+  }
+
+  if @stands_on_an_ear() and @peaches.pick(@rat.position(@ox)) { events.push(:picked) }
   events + @record_arrivals()
 }
 
@@ -186,6 +251,7 @@ spec fn is_done(trick: Trick, events: [Event]) -> Bool {
 fn Race.record_arrivals(edit self) -> List<Event> {
   proved require every arrival in @arrivals.list { arrival.at_ms < @clock_ms }
   claim every event in result { event is :landed(_) }
+  claim identical(self, Race { ..old self, arrivals: @arrivals })
   claim every animal: Animal {
     @arrivals.has(animal) == ((old self).arrivals.has(animal) or @is_ashore(animal))
   }
@@ -217,9 +283,30 @@ fn Race.roll_waves(edit self) {
 }
 
 fn Race.move_rat(edit self) -> Event? {
+  proved require not is_time_to_feed(@ox, @rat)
   claim @ox.mind == old @ox.mind and identical(@ox.at, old @ox.at)
   claim @errand() is none or @errand() == old @errand() or @ox.is_ashore()
   claim if old @rat is :riding(_) and not @ox.is_ashore() { @rat is :riding(_) }
+  claim result is none | some(:heeded(_) | :ignored(_) | :swept | :splashed)
+  claim result is some(:heeded(_) | :ignored(_)) or identical(@ox, old @ox)
+  claim every trick: Trick {
+    if result == :heeded(trick) or result == :ignored(trick) {
+      old @errand() == trick and @errand() is none and not old @ox.is_ashore()
+    }
+  }
+
+  claim if old @waits_on_the_horns() {
+    result is not some(:heeded(_) | :ignored(_) | :swept)
+      and (@ox.is_ashore() or @is_on_the_horns() == (old @errand() is none))
+  }
+
+  claim result == :swept or result == :heeded(:peach) or identical(@peaches, old @peaches)
+  claim if result == :swept { @peaches.carried() == 0 and not @has_footing() }
+  claim every i, peach in @peaches.list {
+    was = old @peaches.list[i].place
+    peach.place == was
+      or (was == :carried and (peach.place == :dangling) == (result == :heeded(:peach)))
+  }
 
   if @rat is :riding(_) { return @ride() }
   was_leaping = @rat is :leaping(_)
@@ -228,6 +315,8 @@ fn Race.move_rat(edit self) -> Event? {
 }
 
 fn Race.ride(edit self) -> Event? {
+  proved require not is_time_to_feed(@ox, @rat)
+
   rat_y = @rat.position(@ox).y
   is_under_crest = @river.waves.any(wave => (wave.y - rat_y).abs() < crest_half_width)
   :riding(on_back) = edit @rat else return none
@@ -247,11 +336,6 @@ fn Race.ride(edit self) -> Event? {
   if not @ox.feel(trick) { return :ignored(trick) }
   if trick == :peach { @peaches.dangle() }
   :heeded(trick)
-}
-
-// Returns false if he picks none.
-fn Race.pick_peaches(edit self) -> Bool {
-  @rat is :riding(on_back) and on_back.stands_on_an_ear() and @peaches.pick(@rat.position(@ox))
 }
 
 // How far an animal has come, as it's drawn on the river.

@@ -30,10 +30,16 @@ pub type Rider {
   clings_for_ms: Int = 0,
   swept_from: Point = Point {},
 }
+  claim 0 <= @along_ms <= run_ms(@path) and @along_ms % tick_ms == 0
+  claim if @clings_for_ms > 0 { @path == :tail and @errand is none }
 
 pub fn Rider.new() -> Rider { Rider {} }
 
 pub fn Rider.is_clinging(self) -> Bool { @clings_for_ms > 0 }
+
+pub spec fn Rider.is_on_the_horns(self) -> Bool {
+  @path is :horns | :peach and @along_ms == 0 and not @is_clinging()
+}
 
 pub fn Rider.stands_on_an_ear(self) -> Bool {
   @path is :left_ear | :right_ear and @along_ms >= run_ms(@path) and @errand is none
