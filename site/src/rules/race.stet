@@ -211,6 +211,8 @@ pub fn Race.tick(edit self) -> List<Event> {
   }
 
   for edit rival in @rivals { rival.swim(@clock_ms, @ox.at) }
+
+  // These steps show that no trick is done in a tick when he's fed, so each finds him only rested.
   spec rested = @ox
   prove if not old @ox.is_ashore() {
     rested.has_rested(old @ox) or (old @ox.is_offered_peach() and rested.has_been_fed(old @ox))
