@@ -10,6 +10,11 @@ test "on a phone, held either way, every button is on the screen and clear of th
   tab.add_touch_screen()
   tab.resize(width, height)
   tab.visit("/")
+  paper = tab.bounding_box(css(".welcome"))
+  for box in tab.bounding_boxes(css(".welcome :is(h1, li, button)")) {
+    expect box.y >= paper.y and box.y + box.height <= paper.y + paper.height
+  }
+
   tab.tap("Start the race")
   expect tab.bounding_boxes(css(".pad button")).size == 6
   ox = tab.bounding_box(css(".ox"))

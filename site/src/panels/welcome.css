@@ -38,3 +38,9 @@ li { display: flex; align-items: center; gap: 0.7rem; margin: 0; line-height: 1.
   .choices { grid-template-columns: repeat(3, 1fr); line-height: 1.15; }
   .primary { grid-column: 1 / -1; }
 }
+
+/* On the smallest phones, the title would otherwise be scrolled out of sight. */
+@media (max-width: 370px) {
+  .welcome { gap: 0.5rem; padding: 0.6rem 0.7rem; }
+  ul { gap: 0.35rem; font-size: 0.8rem; }
+}
