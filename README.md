@@ -64,6 +64,19 @@ for however long that is.
 
 **Each of the 16 peaches is always in just one place:** afloat, carried, dangling, fed or washed away.
 None is picked or fed twice. If a wave and a peach reach the rat in the same tick, the wave comes first.
+- Proved: a race starts with 16 afloat. No method that changes a race, even one that's added later,
+  does more to a peach than take it one step on: from afloat to carried, from there to dangling or washed
+  away, and from dangling to fed. He carries two at most, and dangles one at most. Once the ox has
+  landed none dangles, and the tally adds up to 16.
+- Proved: a rat who stands on an ear picks every peach within 100 that he has room for, and none is
+  picked in any other way. One leaves his paws only when a wave sweeps him, which leaves him none and
+  no footing, or when the ox heeds it. Peach does nothing with empty paws, and nor do Peach and Horns
+  during a dangle.
+- Proved: the ox has the urge for a peach just while one dangles, and it doesn't fade. He's fed, and
+  his hunger is cleared, in the first tick in which 3 s are up, the rat is off the horns or the ox has
+  landed, and no sooner. No hint about peaches shows while a wave is near or the leap is open.
+- Only tested: where they float, what counts as standing on an ear and how far off a peach is, when a
+  wave reaches him, the speed of the chase, which number of the tally is which, and all that's drawn.
 
 **The calendar lists all twelve animals exactly once, in the order they reached shore.** A leaping
 rat has reached shore as soon as he's over the shoreline.
@@ -92,7 +105,8 @@ that of a failed save, waits until you pause or are ashore.
 - Proved: the ox never passes the top speed that the tests leave room for.
 - Only tested: how far the ring reaches at that speed, for every heading and every step of the rat's
   runs. That all of that reach is clear is tested in 138 windows, with a mouse and with a touch screen,
-  at the browser's usual text size. Three dashing finishes are also watched until he lands.
+  at the browser's usual text size. Three dashing finishes are also watched until he lands, and a
+  chase is looked at as the ring reaches the sand.
 
 **Each crossing keeps your best result.**
 - Proved: a result replaces its crossing's best just if it has a better place, or the same place in
@@ -103,16 +117,24 @@ that of a failed save, waits until you pause or are ashore.
 **Each crossing is harder than the last.**
 - Proved: in the table of crossings, each has a smaller gap between waves and less time for its rivals.
 - Only tested: that a race on it does meet more waves and faster rivals, and that a scripted player
-  wins each on at least one of ten rivers.
+  wins each on at least one of ten rivers. Of 40 Night rivers, one who only tickles and leaps wins 8 at
+  most, and one who also picks, dangles and shelters wins at least 20. The first wins 30 or more at Dawn.
 
 The rest is only tested: the waves and their warning, the rivals, the standings, the gauges, his
 thought bubble, each trick's keys, button and touch, and the calendar's layout from 320 pixels wide.
-No test listens to the sound, or takes the focus from a window that stays in sight.
+No test listens to the sound, or takes the focus from a window that stays in sight. That a disabled
+button is solid, and that peaches stand out at Night, was only seen in pictures.
 
 ## Where the brief was silent
 
 - In a tie between urges, his own opinions beat the rat's. A new trick replaces the last one, unless
   he ignores it.
+- The two peaches of a pair are level with each other, between two rows of reeds and eddies. The first
+  pair is about 1,900 out, and the last about 6,700.
+- A peach that he still carries at the finish is "kept", and one that's still afloat is "missed".
+- The hints about picking and dangling each stop once he has done it in that race, and every other hint
+  comes before them. If a wave is still near when the leap opens, its warning comes before the hint to aim.
+- The ox isn't a rival, so he has no marker on the progress line.
 - First place gets 2020, which was a Year of the Rat.
 - Rivals keep their own pace, and reeds, eddies and waves don't affect them.
 
