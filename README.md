@@ -36,6 +36,10 @@ water, and is fed it after 3 s, or as soon as the rat leaves the horns or the ox
 hunger. While one dangles, Peach and Horns do nothing. The rivals at Dusk and Night are fast enough to
 call for peaches, and the calendar's page says what became of all 16.
 
+The ox savours each peach that he's fed, for a second by the race's clock, and starts afresh if he's fed
+again. He shuts his eyes, his cheeks turn pink, and he chews, with juice at his mouth. It's only a look,
+which changes nothing in the race and isn't in his portraits, and it's over before the calendar's page is up.
+
 The progress line shows only the rat and the leading rival, one on each side of it.
 
 ## The rules that it keeps
@@ -46,7 +50,8 @@ rule out a panic. No proof covers what's drawn, the frame loop, or saving in the
 
 **The ox follows his strongest urge, and his eyes show it before he turns.** His eyes never lag behind
 that urge. While they keep moving, he holds his heading and stays with the last urge that he took up,
-for however long that is.
+for however long that is. This rule outranks savouring: he keeps his eyes open from the first glance
+toward a turn until that turn is done, while his cheeks, the juice and the chewing go on.
 - Proved: in every tick until he lands, his gaze goes to an urge that no other beats, and his own
   opinions win a tie with the rat. He takes it up once he has looked at it for 0.35 s, and then turns
   its way. His heading changes at no other time. The player's orders move only the rat.
@@ -134,6 +139,9 @@ button is solid, and that peaches stand out at Night, was only seen in pictures.
 - A peach that he still carries at the finish is "kept", and one that's still afloat is "missed".
 - The hints about picking and dangling each stop once he has done it in that race, and every other hint
   comes before them. If a wave is still near when the leap opens, its warning comes before the hint to aim.
+- If he's at the reeds while he savours a peach, the peach shows, and his green mouthful is back after it.
+- The race's clock stops for good once all twelve are ashore and the rat is down, and savouring ends with
+  it. That can cut the second to 0.7 s.
 - The ox isn't a rival, so he has no marker on the progress line.
 - First place gets 2020, which was a Year of the Rat.
 - Rivals keep their own pace, and reeds, eddies and waves don't affect them.
