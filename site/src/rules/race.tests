@@ -290,3 +290,21 @@ test "Night calls for peaches, and Dawn can still be won by the tail alone" {
   expect wins_of_40(:night, :skilled) >= 20
   expect wins_of_40(:dawn, :tickling) >= 30
 }
+
+// These were written down before the ox savoured his peaches. A look mustn't move any of them.
+test "the same presses on the same river give the same race, to the tick" {
+  set_time_limit(120s)
+  cases: List<(Crossing, Int, Text)> = [
+    (:dawn, 0, "rat 34450, ox 35440, x -408.59, 3 fed"),
+    (:dawn, 1, "rat 36665, ox 37685, x -337.25, 3 fed"),
+    (:dusk, 0, "rat 31660, ox 32660, x -211.14, 4 fed"),
+    (:dusk, 1, "rat 32630, ox 33710, x -97.24, 4 fed"),
+    (:night, 0, "rat 29495, ox 30590, x -261.28, 4 fed"),
+    (:night, 1, "rat 34685, ox 35750, x -409.94, 3 fed"),
+  ]
+  (crossing, seed, expected) = each(cases)
+  race = play(Race(crossing, seed), :skilled)
+  pair = race.arrivals.list.filter(it => it.animal is :rat | :ox)
+  times = pair.map(it => "{it.animal.name} {it.at_ms}").join(", ")
+  expect "{times}, x {race.ox.at.x.to_fixed(2)}, {race.peaches.tally().fed} fed" == expected
+}
