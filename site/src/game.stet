@@ -100,9 +100,7 @@ task run_race {
   run while @phase == :racing
 
   var last_frame = await Window.next_frame(), owed_ms = 0.0
-
-  // A rat who comes last completes the calendar in midair, and still has to come down.
-  while @calendar is none or @race.rat is :leaping(_) {
+  while not @race.is_over() {
     now = await Window.next_frame()
 
     // A long gap between frames counts as a short one, so that a stall can't lose the race.

@@ -45,7 +45,7 @@ fn peach_lesson(race: Race) -> Hint? {
     return if peaches.any(peach => 0.0 < peach.at.y - race.ox.at.y < 500.0) { :pick } else { none }
   }
 
-  has_dangled = peaches.any(peach => peach.place is :dangling | :fed)
+  has_dangled = peaches.any(peach => peach.place is :dangling | :fed(_))
   can_dangle = race.peaches.carried() > 0 and not race.ox.is_tired_of(:peach)
   if can_dangle and not has_dangled { :dangle } else { none }
 }

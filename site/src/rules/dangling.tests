@@ -9,7 +9,7 @@ import ./tricks { Trick }
 const chase = Wish { urge: :chase }
 
 // He has two peaches, and has been on the horns until the ox has forgotten that.
-fn ready_with_two(river: River) -> Race {
+pub fn ready_with_two(river: River) -> Race {
   var race = with_two(river)
   race.send_rat(:horns)
   _ = tick_for(edit race, 6_000)
@@ -17,7 +17,7 @@ fn ready_with_two(river: River) -> Race {
 }
 
 // Returns what happens in the next tick.
-fn press(edit race: Race, trick: Trick) -> List<Event> {
+pub fn press(edit race: Race, trick: Trick) -> List<Event> {
   race.send_rat(trick)
   race.tick()
 }
@@ -51,13 +51,13 @@ test "the ox looks at a peach, chases it, and is fed it after three seconds" {
 
   expect tick_for(edit race, 1_995).is_empty() and appetite(race.ox) > 75
   expect rats_pull(race) == Pull { wish: chase, strength: 100 }
-  expect race.tick() == [Event.fed] and places(race) == [Place.fed, :carried]
+  expect race.tick() == [Event.fed] and places(race) == [Place.fed(9_010), :carried]
   expect rats_pull(race).strength == 0 and appetite(race.ox) == 55 and race.ox.speed > 359.0
   expect race.ox.tricks.power(:peach) == 90 and race.ox.tricks.power(:horns) == 100
 
   expect press(edit race, :peach) == [Event.heeded(:peach)]
   expect rats_pull(race) == Pull { wish: chase, strength: 90 }
-  expect race.ox.tricks.power(:peach) == 65 and places(race) == [Place.fed, :dangling]
+  expect race.ox.tricks.power(:peach) == 65 and places(race) == [Place.fed(9_010), :dangling]
 }
 
 test "he runs to the horns to dangle a peach, which replaces the last trick" {
@@ -71,7 +71,7 @@ test "he runs to the horns to dangle a peach, which replaces the last trick" {
 }
 
 // The ox has just begun on reeds that pull at 80, and the peach's gauge is at `power`.
-fn at_lunch(power: Int) -> Race {
+pub fn at_lunch(power: Int) -> Race {
   reeds = Feature { id: 0, kind: :reeds, at: Point { y: 100.0 } }
   var race = with_two(River {})
   race.send_rat(:horns)
@@ -117,7 +117,7 @@ test "he's fed as the rat leaves the horns, and the next trick works as usual" {
   _ = press(edit race, :peach)
   _ = tick_for(edit race, 1_000)
   expect press(edit race, trick) == [Event.fed] and race.rat.position(race.ox) != race.ox.at
-  expect places(race) == [Place.fed, :carried] and rats_pull(race).strength == 0
+  expect places(race) == [Place.fed(7_015), :carried] and rats_pull(race).strength == 0
   expect tick_for(edit race, run_ms) == [Event.heeded(trick)] and rats_pull(race).strength == 100
 }
 
@@ -129,7 +129,7 @@ test "a leap during a dangle feeds him, and lands where the ring showed" {
   ring = race.possible_leap()?.to else panic("the shore is near")
   expect race.leap() and race.tick() == [Event.fed]
   _ = tick_for(edit race, 695)
-  expect race.rat == :ashore(ring) and places(race) == [Place.fed, :carried]
+  expect race.rat == :ashore(ring) and places(race) == [Place.fed(race.clock_ms - 695), :carried]
 }
 
 test "he's fed as he lands, and the rat keeps his other peach" {
@@ -138,9 +138,10 @@ test "he's fed as he lands, and the rat keeps his other peach" {
   _ = press(edit race, :peach)
   while not race.tick().has(:fed) { expect not race.ox.is_ashore() }
   expect race.ox.is_ashore()
+  landed_ms = race.clock_ms
   _ = press(edit race, :peach)
   _ = tick_for(edit race, 1_000)
-  expect race.is_ashore(:rat) and places(race) == [Place.fed, :carried]
+  expect race.is_ashore(:rat) and places(race) == [Place.fed(landed_ms), :carried]
   expect race.peaches.tally() == Tally { fed: 1, washed_away: 0, kept: 1, missed: 14 }
 }
 

@@ -6,12 +6,12 @@ pub const peach_count = 16
 const most_carried = 2
 const reach = 100.0
 
-pub type Place = afloat | carried | dangling | fed | washed_away(at_ms: Int)
+pub type Place = afloat | carried | dangling | fed(at_ms: Int) | washed_away(at_ms: Int)
 
 // A peach only goes forward, a step at a time, so none is picked or fed twice.
 spec fn Place.may_become(self, next: Place) -> Bool {
   match (self, next) {
-    (:afloat, :carried) | (:carried, :dangling | :washed_away(_)) | (:dangling, :fed) => true
+    (:afloat, :carried) | (:carried, :dangling | :washed_away(_)) | (:dangling, :fed(_)) => true
     else => self == next
   }
 }
@@ -82,11 +82,11 @@ pub fn Peaches.dangle(edit self) {
   @list[held].place = :dangling
 }
 
-pub fn Peaches.feed(edit self) {
+pub fn Peaches.feed(edit self, at_ms: Int) {
   proved require @is_one_dangling()
 
   offered = @list.find_where(peach => peach.place == :dangling) else panic("none is dangling")
-  @list[offered].place = :fed
+  @list[offered].place = :fed(at_ms)
 }
 
 pub fn Peaches.wash_away(edit self, at_ms: Int) {
@@ -102,7 +102,7 @@ pub fn Peaches.tally(self) -> Tally {
   claim @is_one_dangling() or result.fed + result.washed_away + result.kept + result.missed == 16
 
   Tally {
-    fed: @list.count(peach => peach.place == :fed),
+    fed: @list.count(peach => peach.place is :fed(_)),
     washed_away: @list.count(peach => peach.place is :washed_away(_)),
     kept: @carried(),
     missed: @list.count(peach => peach.place == :afloat),

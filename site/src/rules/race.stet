@@ -65,6 +65,9 @@ pub fn Race.new(crossing: Crossing, seed: Int) -> Race {
 
 pub fn Race.is_ashore(self, animal: Animal) -> Bool { @distance(animal) >= shore_y }
 
+// A rat who comes last completes the calendar in midair, and still has to come down.
+pub fn Race.is_over(self) -> Bool { @arrivals.calendar() is not none and @rat is not :leaping(_) }
+
 pub fn Race.has_footing(self) -> Bool { @rat is :riding(on_back) and not on_back.is_clinging() }
 
 fn Race.stands_on_an_ear(self) -> Bool { @rat is :riding(on_back) and on_back.stands_on_an_ear() }
@@ -205,7 +208,7 @@ pub fn Race.tick(edit self) -> List<Event> {
     @ox.swim(edit @river)
     if is_time_to_feed(@ox, @rat) {
       @ox.eat_peach()
-      @peaches.feed()
+      @peaches.feed(@clock_ms)
       events.push(:fed)
     }
   }

@@ -25,6 +25,9 @@ pub fn wear_down(edit race: Race, trick: Trick, power: Int) {
 
 pub fn with_ox(take race: Race, ox: Ox, river: River) -> Race { Race { ..race, ox, river } }
 
+// The rivals get this much of a start.
+pub fn dawdle(edit race: Race, ms: Int) { race.clock_ms += ms }
+
 // He leaps, however far off the shore is.
 pub fn leap_early(edit race: Race) {
   race.rat = :leaping(Leap(race.rat.position(race.ox), race.ox.speed))
