@@ -24,6 +24,8 @@
 .brow { fill: none; stroke-width: 5; }
 .pupils { transition: transform 80ms; }
 .mouthful { fill: none; stroke: #7fbf45; stroke-width: 6; }
+.cheek { fill: #ff86a8; }
+.juice { fill: #ffab45; stroke-width: 2.5; }
 .chewing { animation: chew 0.16s ease-in-out infinite alternate; }
 
 @keyframes trail { to { stroke-dashoffset: -92; } }

@@ -6,6 +6,8 @@ import ./svg { BothSides }
 // The edge of a horn that faces the ear, from its tip to its root.
 pub const under_horn = "104-72C136-24 100 12 48 14"
 
+pub type Mouthful = nothing | reeds | peach
+
 pub view LowParts(is_dashing: Bool) {
   <g class="hide" class.dashing={is_dashing}>
     <BothSides>
@@ -26,14 +28,14 @@ pub view LowParts(is_dashing: Bool) {
   </g>
 }
 
-pub view HighParts(gaze: Wish, is_chewing: Bool) {
+pub view HighParts(gaze: Wish, mouthful: Mouthful) {
   <g class="hide">
     <path d="M-56 10C-100-30-88-138 0-138S100-30 56 10z"/>
     <path fill="#c8372d" d="M-70-98Q0-132 70-98L79-50Q0-78-79-50z"/>
     <path class="braid" d="M-66-91Q0-122 66-91M-72-61Q0-87 72-61"/>
     <path fill="#f5bd42" stroke="none" d="M0-103l12 12l-12 12l-12-12z"/>
   </g>
-  <Head gaze={gaze} is_chewing={is_chewing}/>
+  <Head gaze={gaze} mouthful={mouthful}/>
 }
 
 pub view Ears() {
@@ -45,7 +47,7 @@ pub view Ears() {
   </g>
 }
 
-pub view Head(gaze: Wish, is_chewing: Bool = false) {
+pub view Head(gaze: Wish, mouthful: Mouthful = :nothing) {
   <g class="hide">
     <BothSides>
       <path fill="#fbefd0" d="M30-10C70-8 104-24 {under_horn}z"/>
@@ -53,15 +55,28 @@ pub view Head(gaze: Wish, is_chewing: Bool = false) {
     <path d="M0-16C44-16 62 4 60 36Q58 62 40 80H-40Q-58 62-60 36C-62 4-44-16 0-16z"/>
     <path fill="#5d3a29" d="M-26-12Q0-24 26-12Q24 4 13 0Q8 14 0 4Q-8 14-13 0Q-24 4-26-12z"/>
     <Eyes gaze={gaze}/>
-    <g class.chewing={is_chewing}>
-      if is_chewing {
+    <g class.chewing={mouthful != :nothing}>
+      if mouthful == :peach { <BothSides><circle class="cheek" cx="52" cy="66" r="21"/></BothSides> }
+      if mouthful == :reeds {
         <path class="mouthful" d="M-66 96L0 88L62 102M-56 108L0 88L68 86"/>
       }
       <ellipse fill="#f0c3a4" cy="78" rx="47" ry="25"/>
       <BothSides><ellipse fill="#6d3f31" stroke="none" cx="19" cy="72" rx="6" ry="7"/></BothSides>
-      <path fill="none" d={expression(gaze.urge).mouth}/>
+      if mouthful == :peach {
+        <JuicySmile/>
+      } else {
+        <path fill="none" d={expression(gaze.urge).mouth}/>
+      }
     </g>
   </g>
+}
+
+// The drops are large, so that they still show on a small phone.
+view JuicySmile() {
+  <path fill="#ff9d3c" d="M-30 84Q0 92 30 84Q0 116-30 84z"/>
+  for (x, y) in [(-32, 90), (32, 97)] key x {
+    <path class="juice" transform="translate({x} {y})" d="M0 0Q12 17 12 24a12 12 0 0 1-24 0Q-12 17 0 0z"/>
+  }
 }
 
 data Expression { pupil: F64, iris: Literal, brow: Literal, mouth: Literal }

@@ -4,6 +4,7 @@ import ../rules/point { Point }
 import ../rules/race { Event, Race }
 import ../rules/rider { spot }
 import ../rules/river { shore_y }
+import ../rules/savouring { is_savouring }
 import ../rules/tricks { Trick }
 import ./banks
 import ./fruit
@@ -55,7 +56,7 @@ pub view Scene(race: Race, news: Event?, on.touch: Trick) {
         if is_in_view(wave.y) { <water.RollingWave y={wave.y}/> }
       }
       <g class="ox" transform={pose(race.ox)}>
-        <ox_figure.HighParts gaze={race.ox.mind.gaze} is_chewing={race.ox.is_eating(race.river)}/>
+        <ox_figure.HighParts gaze={race.ox.mind.gaze} mouthful={mouthful(race)}/>
       </g>
       if race.peaches.is_one_dangling() { <g transform={pose(race.ox)}><fruit.DanglingPeach/></g> }
       if not race.ox.is_ashore() {
@@ -72,6 +73,12 @@ pub view Scene(race: Race, news: Event?, on.touch: Trick) {
       <TouchSpots ox={race.ox} on.touch={on.touch(value)}/>
     </g>
   </svg>
+}
+
+// A peach comes first, or one that he's fed at the reeds would seem to vanish.
+fn mouthful(race: Race) -> ox_figure.Mouthful {
+  if is_savouring(race) { return :peach }
+  if race.ox.is_eating(race.river) { :reeds } else { :nothing }
 }
 
 // Each part has a circle that's wide enough for a finger. The horns and the tail reach beyond
