@@ -1,19 +1,20 @@
 import test_tabs { BrowserTab, css, wait }
 import ./peaches { pick_one }
-import ./reading { open_muted, position, wait_until }
+import ./reading { open_muted, position, rotation, wait_until }
 import ./rules/river { Crossing, shore_y }
 
 with test_tabs
 
 // Which of these parts of his face are drawn.
 fn face(tab: BrowserTab) -> Text {
-  parts = ["cheek", "juice", "mouthful", "chewing"]
+  parts = ["pupils", "shut-eye", "cheek", "juice", "mouthful", "chewing"]
   parts.filter(part => tab.count(css(".ox .{part}")) > 0).join(" ")
 }
 
-const as_usual = ""
-const savouring = "cheek juice chewing"
-const eating_reeds = "mouthful chewing"
+const as_usual = "pupils"
+const savouring = "shut-eye cheek juice chewing"
+const savouring_before_a_turn = "pupils cheek juice chewing"
+const eating_reeds = "pupils mouthful chewing"
 
 // He has a peach, and is on the horns, where it dangles as soon as it's ordered.
 fn ready_to_dangle(crossing: Crossing = :dawn) -> BrowserTab {
@@ -37,6 +38,25 @@ test "he savours a peach for the second after its three are up" {
     wait(pause)
     expect face(tab) == expected
   }
+}
+
+test "his pupils still show a turn for 0.35 s before it, though he's savouring" {
+  set_time_limit(120s)
+  (key, pupils_x) = each(("left", -9.0), ("right", 9.0))
+  tab = ready_to_dangle()
+  tab.press("e")
+  wait(1_500ms)
+  tab.press(key)
+  wait(100ms)
+  expect face(tab) == savouring
+  wait(100ms)
+  for _ in 0..7 {
+    expect face(tab) == savouring_before_a_turn and position(tab, ".ox .pupils").x == pupils_x
+    expect rotation(tab, ".ox") == 0.0
+    wait(50ms)
+  }
+
+  expect rotation(tab, ".ox") * pupils_x < 0.0
 }
 
 test "a pause holds his savouring" {
@@ -105,7 +125,7 @@ test "he savours on the sand, and has finished on the calendar's page, even if t
   expect position(tab, ".ox").y + 90.0 >= shore_y and face(tab) == savouring
   wait_until(() => tab.is_visible("Race again"))
   expect tab.texts(css("h1")) == ["The Rat comes 12th"]
-  expect face(tab) == as_usual and tab.count(css(".cheek, .juice, .chewing")) == 0
+  expect face(tab) == as_usual and tab.count(css(".shut-eye, .cheek, .juice, .chewing")) == 0
   expect tab.count(css(".wheel .of-ox .pupils")) == 1 and tab.count(css("li .of-ox .pupils")) == 1
   expect tab.texts(css(".tally")) == ["Peaches: 1 fed, 0 washed away, 0 kept, 15 missed"]
 }

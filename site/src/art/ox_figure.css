@@ -22,6 +22,7 @@
 
 .braid { fill: none; stroke: var(--gold); stroke-width: 3; stroke-dasharray: 7 6; }
 .brow { fill: none; stroke-width: 5; }
+.shut-eye { fill: none; stroke-width: 8; }
 .pupils { transition: transform 80ms; }
 .mouthful { fill: none; stroke: #7fbf45; stroke-width: 6; }
 .cheek { fill: #ff86a8; }

@@ -28,14 +28,14 @@ pub view LowParts(is_dashing: Bool) {
   </g>
 }
 
-pub view HighParts(gaze: Wish, mouthful: Mouthful) {
+pub view HighParts(gaze: Wish, mouthful: Mouthful, has_eyes_shut: Bool) {
   <g class="hide">
     <path d="M-56 10C-100-30-88-138 0-138S100-30 56 10z"/>
     <path fill="#c8372d" d="M-70-98Q0-132 70-98L79-50Q0-78-79-50z"/>
     <path class="braid" d="M-66-91Q0-122 66-91M-72-61Q0-87 72-61"/>
     <path fill="#f5bd42" stroke="none" d="M0-103l12 12l-12 12l-12-12z"/>
   </g>
-  <Head gaze={gaze} mouthful={mouthful}/>
+  <Head gaze={gaze} mouthful={mouthful} has_eyes_shut={has_eyes_shut}/>
 }
 
 pub view Ears() {
@@ -47,14 +47,14 @@ pub view Ears() {
   </g>
 }
 
-pub view Head(gaze: Wish, mouthful: Mouthful = :nothing) {
+pub view Head(gaze: Wish, mouthful: Mouthful = :nothing, has_eyes_shut: Bool = false) {
   <g class="hide">
     <BothSides>
       <path fill="#fbefd0" d="M30-10C70-8 104-24 {under_horn}z"/>
     </BothSides>
     <path d="M0-16C44-16 62 4 60 36Q58 62 40 80H-40Q-58 62-60 36C-62 4-44-16 0-16z"/>
     <path fill="#5d3a29" d="M-26-12Q0-24 26-12Q24 4 13 0Q8 14 0 4Q-8 14-13 0Q-24 4-26-12z"/>
-    <Eyes gaze={gaze}/>
+    if has_eyes_shut { <ShutEyes/> } else { <Eyes gaze={gaze}/> }
     <g class.chewing={mouthful != :nothing}>
       if mouthful == :peach { <BothSides><circle class="cheek" cx="52" cy="66" r="21"/></BothSides> }
       if mouthful == :reeds {
@@ -89,6 +89,10 @@ table expression(urge: Urge) -> Expression {
   :steady => Expression { pupil: 7.0, iris: "#d8412f", brow: "M11 16H43", mouth: "M-14 91H14" }
   :dash   => Expression { pupil: 6.0, iris: "#d8412f", brow: "M9 22L44 10", mouth: "M-20 87Q0 106 20 87z" }
   :chase  => Expression { pupil: 11.0, iris: "#ff7088", brow: "M12 6Q26-6 42 6", mouth: "M-24 85Q0 112 24 85z" }
+}
+
+view ShutEyes() {
+  <BothSides><path class="shut-eye" d="M12 40Q27 14 44 40"/></BothSides>
 }
 
 view Eyes(gaze: Wish) {

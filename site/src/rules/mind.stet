@@ -62,6 +62,9 @@ pub fn Mind.weigh(edit self, pulls: [Pull]) {
   }
 }
 
+// This lasts from his first glance toward a turn until he has made it.
+pub fn Mind.means_to_turn(self) -> Bool { @heading != @gaze.side.sign * full_turn }
+
 // No urge beats the one that he's looking at, and his own opinions win a tie with the rat's.
 pub spec fn Mind.eyes_the_strongest(self, pulls: [Pull]) -> Bool {
   any pull in pulls {

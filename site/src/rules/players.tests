@@ -27,7 +27,7 @@ pub fn press_at_random(edit race: Race, edit rng: random.Rng) {
   if rng.chance(0.001) { _ = race.leap() }
 }
 
-fn next_move(race: Race, player: Player) -> Trick? {
+pub fn next_move(race: Race, player: Player) -> Trick? {
   :riding(rider) = race.rat else return none
   if player == :mashing { return :tail }
 

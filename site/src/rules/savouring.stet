@@ -9,3 +9,8 @@ pub fn is_savouring(race: Race) -> Bool {
     peach.place is :fed(at_ms) and race.clock_ms - at_ms < savouring_ms
   })
 }
+
+// His eyes have to show every turn before he makes it, even in bliss. On the sand he makes no more.
+pub fn has_eyes_shut(race: Race) -> Bool {
+  is_savouring(race) and (race.ox.is_ashore() or not race.ox.mind.means_to_turn())
+}

@@ -1,12 +1,20 @@
+import random
 import ./dangling { at_lunch, press, ready_with_two }
 import ./peaches { Tally, with_two }
+import ./players { next_move, press_at_random }
 import ./race { Event, dawdle, tick_for, tick_until_ox_at }
-import ./river { River, Wave, shore_y }
+import ./river { Crossing, River, Wave, shore_y }
+import ./tricks { Trick }
 
-// Lets the race run until he has finished, and returns how long that took.
+// Lets the race run until he has finished, with his eyes shut throughout, and returns how long that
+// took.
 fn time_savouring(edit race: Race) -> Int {
   from_ms = race.clock_ms
-  while is_savouring(race) { _ = race.tick() }
+  while is_savouring(race) {
+    expect has_eyes_shut(race)
+    _ = race.tick()
+  }
+
   race.clock_ms - from_ms
 }
 
@@ -74,4 +82,47 @@ test "he doesn't savour a peach that he ignores, or a clump of reeds" {
   var race = at_lunch(30)
   expect press(edit race, :peach) == [Event.ignored(:peach)] and not is_savouring(race)
   expect_no_savouring_until(edit race, it => it.river.features.is_empty())
+}
+
+test "he opens his eyes from the glance before a turn until it's made, and savours on" {
+  var race = ready_with_two(River {})
+  _ = press(edit race, :peach)
+  _ = press(edit race, each(Trick.left_ear, Trick.right_ear))
+  for ms in 0..1_000 by 5 {
+    // The run takes 0.18 s, the glance 0.35 s and the turn 0.25 s.
+    expect is_savouring(race) and has_eyes_shut(race) == not (185 <= ms < 780)
+    _ = race.tick()
+  }
+}
+
+test "he shuts his eyes on the sand, even if he landed with a turn to make" {
+  var race = ready_with_two(River {})
+  _ = tick_until_ox_at(edit race, shore_y - 140.0)
+  _ = press(edit race, :peach)
+  _ = press(edit race, :left_ear)
+  while not race.ox.is_ashore() { _ = race.tick() }
+  expect race.ox.mind.gaze.side == :left and race.ox.mind.heading == 0 and has_eyes_shut(race)
+}
+
+test "in whole races he savours just after he's fed, and no turn comes unseen" {
+  set_time_limit(120s)
+  crossing = each(Crossing.all)
+  var turns_in_bliss = 0
+  for seed in 0..4 {
+    var race = Race(crossing, seed), rng = random.new(seed), since_fed_ms = 1_000, open_ms = 0
+    while not race.is_over() {
+      expect is_savouring(race) == (since_fed_ms < 1_000)
+      if race.clock_ms % 200 == 0 and next_move(race, :skilled) is some(it) { race.send_rat(it) }
+      press_at_random(edit race, edit rng)
+      heading = race.ox.mind.heading
+      open_ms = if has_eyes_shut(race) { 0 } else { open_ms + 5 }
+      since_fed_ms = if race.tick().has(:fed) { 0 } else { since_fed_ms + 5 }
+      if race.ox.mind.heading != heading {
+        expect open_ms >= 350
+        if is_savouring(race) { turns_in_bliss += 1 }
+      }
+    }
+  }
+
+  expect turns_in_bliss > 0
 }
