@@ -56,7 +56,9 @@ pub view Head(gaze: Wish, mouthful: Mouthful = :nothing, has_eyes_shut: Bool = f
     <path fill="#5d3a29" d="M-26-12Q0-24 26-12Q24 4 13 0Q8 14 0 4Q-8 14-13 0Q-24 4-26-12z"/>
     if has_eyes_shut { <ShutEyes/> } else { <Eyes gaze={gaze}/> }
     <g class.chewing={mouthful != :nothing}>
-      if mouthful == :peach { <BothSides><circle class="cheek" cx="52" cy="66" r="21"/></BothSides> }
+      if mouthful == :peach {
+        <BothSides><circle class="cheek" cx="52" cy="66" r="21"/></BothSides>
+      }
       if mouthful == :reeds {
         <path class="mouthful" d="M-66 96L0 88L62 102M-56 108L0 88L68 86"/>
       }
@@ -75,7 +77,11 @@ pub view Head(gaze: Wish, mouthful: Mouthful = :nothing, has_eyes_shut: Bool = f
 view JuicySmile() {
   <path fill="#ff9d3c" d="M-30 84Q0 92 30 84Q0 116-30 84z"/>
   for (x, y) in [(-32, 90), (32, 97)] key x {
-    <path class="juice" transform="translate({x} {y})" d="M0 0Q12 17 12 24a12 12 0 0 1-24 0Q-12 17 0 0z"/>
+    <path
+      class="juice"
+      transform="translate({x} {y})"
+      d="M0 0Q12 17 12 24a12 12 0 0 1-24 0Q-12 17 0 0z"
+    />
   }
 }
 

@@ -56,7 +56,11 @@ pub view Scene(race: Race, news: Event?, on.touch: Trick) {
         if is_in_view(wave.y) { <water.RollingWave y={wave.y}/> }
       }
       <g class="ox" transform={pose(race.ox)}>
-        <ox_figure.HighParts gaze={race.ox.mind.gaze} mouthful={mouthful(race)} has_eyes_shut={has_eyes_shut(race)}/>
+        <ox_figure.HighParts
+          gaze={race.ox.mind.gaze}
+          mouthful={mouthful(race)}
+          has_eyes_shut={has_eyes_shut(race)}
+        />
       </g>
       if race.peaches.is_one_dangling() { <g transform={pose(race.ox)}><fruit.DanglingPeach/></g> }
       if not race.ox.is_ashore() {

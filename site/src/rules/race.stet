@@ -198,6 +198,11 @@ pub fn Race.tick(edit self) -> List<Event> {
       and if goes_on { @ox.has_rested(old @ox) } else { @ox.has_been_fed(old @ox) }
   }
 
+  // A peach that he's fed keeps the time of that tick.
+  claim every i, peach in @peaches.list {
+    if old @peaches.list[i].place == :dangling and peach.place is :fed(at_ms) { at_ms == @clock_ms }
+  }
+
   // The leap is the player's to take, until the ox has landed.
   claim if old @rat is :riding(_) and not @ox.is_ashore() { @rat is :riding(_) }
 
