@@ -48,16 +48,17 @@ The proofs are about the code in site/src/rules. They reach `Race.tick`, `Race.s
 `Race.leap`, which are all that the page can do to a race. They cover calls that return, so they don't
 rule out a panic. No proof covers what's drawn, the frame loop, or saving in the browser.
 
-**The ox follows his strongest urge, and his eyes show it before he turns.** His eyes never lag behind
+**The ox follows his strongest urge, and his eyes show it before he turns.** His gaze never lags behind
 that urge. While they keep moving, he holds his heading and stays with the last urge that he took up,
 for however long that is. This rule outranks savouring: he keeps his eyes open from the first glance
 toward a turn until that turn is done, while his cheeks, the juice and the chewing go on.
 - Proved: in every tick until he lands, his gaze goes to an urge that no other beats, and his own
   opinions win a tie with the rat. He takes it up once he has looked at it for 0.35 s, and then turns
   its way. His heading changes at no other time. The player's orders move only the rat.
+- Proved: his eyes are never shut during a turn, or during the 0.35 s glance before it.
 - Only tested: how hard reeds and eddies pull, his hunger, which way each urge points, and how his
   heading and the urge that he follows move him. A page test reads his pupils, frame by frame, before
-  turns both ways for reeds, eddies and ears.
+  turns both ways for reeds, eddies and ears, and another does so while he savours.
 
 **A repeated trick weakens until it has been rested.**
 - Proved: each trick starts a race with 100 points. A use takes 25, or all that's left, and leaves the
@@ -82,6 +83,13 @@ None is picked or fed twice. If a wave and a peach reach the rat in the same tic
   landed, and no sooner. No hint about peaches shows while a wave is near or the leap is open.
 - Only tested: where they float, what counts as standing on an ear and how far off a peach is, when a
   wave reaches him, the speed of the chase, which number of the tally is which, and all that's drawn.
+
+**He savours only a peach that he has really been fed, and savouring is only a look.**
+- Proved: until the race is over, he savours just while a peach was fed to him less than a second ago by
+  the race's clock, and only being fed the one that dangled sets him off. His eyes are shut just while he
+  savours with no turn to make.
+- Only tested: that races run as they did before he savoured, on six whole races. Also that a pause holds
+  it, that it's gone on the calendar's page and in a new race, and which parts of his face are drawn.
 
 **The calendar lists all twelve animals exactly once, in the order they reached shore.** A leaping
 rat has reached shore as soon as he's over the shoreline.
@@ -128,7 +136,8 @@ that of a failed save, waits until you pause or are ashore.
 The rest is only tested: the waves and their warning, the rivals, the standings, the gauges, his
 thought bubble, each trick's keys, button and touch, and the calendar's layout from 320 pixels wide.
 No test listens to the sound, or takes the focus from a window that stays in sight. That a disabled
-button is solid, and that peaches stand out at Night, was only seen in pictures.
+button is solid, that peaches stand out at Night, and that his savouring can be made out on a small phone
+and at Night, was only seen in pictures.
 
 ## Where the brief was silent
 
