@@ -44,12 +44,12 @@ The progress line shows only the rat and the leading rival, one on each side of 
 
 ## The rules that it keeps
 
-The proofs are about the code in site/src/rules. They reach `Race.tick`, `Race.send_rat` and
-`Race.leap`, which are all that the page can do to a race. They cover calls that return, so they don't
-rule out a panic. No proof covers what's drawn, the frame loop, or saving in the browser.
+A race moves in ticks of 5 ms. The proofs cover all that the page can do to one: let a tick pass, send
+the rat somewhere, and leap. They don't rule out a panic. What's drawn, how a press reaches the race, the
+frame loop and saving in the browser are only tested, for every rule below.
 
 **The ox follows his strongest urge, and his eyes show it before he turns.** His gaze never lags behind
-that urge. While they keep moving, he holds his heading and stays with the last urge that he took up,
+that urge. While his eyes keep moving, he holds his heading and stays with the last urge that he took up,
 for however long that is. This rule outranks savouring: he keeps his eyes open from the first glance
 toward a turn until that turn is done, while his cheeks, the juice and the chewing go on.
 - Proved: in every tick until he lands, his gaze goes to an urge that no other beats, and his own
@@ -62,54 +62,54 @@ toward a turn until that turn is done, while his cheeks, the juice and the chewi
 
 **A repeated trick weakens until it has been rested.**
 - Proved: each trick starts a race with 100 points. A use takes 25, or all that's left, and leaves the
-  other tricks alone. He ignores it at 30 or less, and otherwise it pulls as hard as it was, and no
-  harder. Until he lands, every tick rests each trick that isn't done in it. Nothing comes back in the
-  first 1.5 s, then a point comes each tenth of a second, and all have by 11.5 s. A trick is done only
-  on the player's order, and at most once for each.
+  other tricks alone. He ignores a trick that has 30 or less. Otherwise its pull starts at the points
+  that it had, and is never harder. Until he lands, a trick rests whenever it isn't being done. Nothing
+  comes back for 1.5 s, then a point comes each tenth of a second, and it's full by 11.5 s. A trick is
+  done only on the player's order, and at most once for each order.
 - Only tested: that the rat gets there to do it, and how fast its pull fades.
 
 **Each of the 16 peaches is always in just one place:** afloat, carried, dangling, fed or washed away.
 None is picked or fed twice. If a wave and a peach reach the rat in the same tick, the wave comes first.
-- Proved: a race starts with 16 afloat. No method that changes a race, even one that's added later,
-  does more to a peach than take it one step on: from afloat to carried, from there to dangling or washed
-  away, and from dangling to fed. He carries two at most, and dangles one at most. Once the ox has
-  landed none dangles, and the tally adds up to 16.
+- Proved: a race starts with 16 afloat. A peach only ever moves one step on: from afloat to carried,
+  from there to dangling or washed away, and from dangling to fed. The rat carries two at most, and
+  dangles one at most. Once the ox has landed none dangles, and the tally adds up to 16.
 - Proved: a rat who stands on an ear picks every peach within 100 that he has room for, and none is
-  picked in any other way. One leaves his paws only when a wave sweeps him, which leaves him none and
-  no footing, or when the ox heeds it. Peach does nothing with empty paws, and nor do Peach and Horns
-  during a dangle.
+  picked in any other way. A peach leaves his paws only when he dangles it and the ox heeds it, or when
+  a wave sweeps him off, which takes them all. The Peach button does nothing with empty paws, and nor do
+  Peach and Horns during a dangle.
 - Proved: the ox has the urge for a peach just while one dangles, and it doesn't fade. He's fed, and
   his hunger is cleared, in the first tick in which 3 s are up, the rat is off the horns or the ox has
   landed, and no sooner. No hint about peaches shows while a wave is near or the leap is open.
 - Only tested: where they float, what counts as standing on an ear and how far off a peach is, when a
-  wave reaches him, the speed of the chase, which number of the tally is which, and all that's drawn.
+  wave reaches him, the speed of the chase, and which number of the tally is which.
 
 **He savours only a peach that he has really been fed, and savouring is only a look.**
-- Proved: until the race is over, he savours just while a peach was fed to him less than a second ago by
-  the race's clock, and only being fed the one that dangled sets him off. His eyes are shut just while he
-  savours with no turn to make.
-- Only tested: that races run as they did before he savoured, on six whole races. Also that a pause holds
-  it, that it's gone on the calendar's page and in a new race, and which parts of his face are drawn.
+- Proved: he savours for one second of the race's clock after he's fed a dangled peach, or until the
+  race is over if that's sooner, and at no other time. His eyes are never shut unless he's savouring.
+- Only tested: that he does shut them when he has no turn to make, and when a race counts as over. Also
+  that a pause holds his savouring, and that it's gone on the calendar's page and in a new race. That it
+  changes nothing in a race is tested on six whole races.
 
 **The calendar lists all twelve animals exactly once, in the order they reached shore.** A leaping
 rat has reached shore as soon as he's over the shoreline.
 - Proved: every race has all ten rivals. An animal is written down in the first tick that finds it at
   or over the shoreline, after all who came before, and is never moved. Those who land in the same 5 ms
-  tick keep the order of the old tale. There's a calendar just when all twelve are written down.
+  tick keep the order of the old tale. There's a calendar once all twelve are written down, and no sooner.
 - Only tested: how far each has come, and that they all get there, on generated rivers with random
   keys. A page test reads back the wheel and the list.
 
 **The year typed in "Born in" is the zodiac year.** The page doesn't ask for the day, so someone born
 before that year's lunar New Year gets the wrong sign unless they type the year before. It says so by
 the field, and a screen reader gives that as the field's description.
-- Proved: a year's place counts on from 2020, in twelves.
-- Only tested: reading what's typed, the answer that's shown, and the words by the field.
+- Proved: each year takes the next of the twelve places, and then they start again.
+- Only tested: that first place falls on 2020, reading what's typed, the sign that's given, and the
+  words by the field.
 
 **There's one leap.**
 - Proved: only a rat who's riding, and not clinging, can leap. He doesn't leap by himself before the
-  ox lands. No method that changes a race, even one that's added later, puts him back on the ox or
-  aims his leap again.
-- Only tested: when the leap opens, how far it goes, and when it beats the ox.
+  ox lands. Nothing puts him back on the ox, or changes his aim in the air.
+- Only tested: when the leap opens, how far it goes, that he comes down in the ring, and when it beats
+  the ox.
 
 **Whenever you can leap, you can see the whole ring.** In every window from 320 by 568 or 568 by 320 up,
 no panel, button or hint lies over the ring or the ox, and no button moves during a race. The river is
@@ -122,13 +122,13 @@ that of a failed save, waits until you pause or are ashore.
   chase is looked at as the ring reaches the sand.
 
 **Each crossing keeps your best result.**
-- Proved: a result replaces its crossing's best just if it has a better place, or the same place in
-  less time. The other crossings' bests stay as they were.
+- Proved: a first result becomes its crossing's best. A later one replaces it if it has a better place,
+  or the same place in less time, and never otherwise. The other crossings' bests stay as they were.
 - Only tested: that the page enters it as soon as the rat is ashore, under the right crossing, and
   still has it after a reload.
 
 **Each crossing is harder than the last.**
-- Proved: in the table of crossings, each has a smaller gap between waves and less time for its rivals.
+- Proved: each crossing's settings give a smaller gap between waves, and less time for its rivals.
 - Only tested: that a race on it does meet more waves and faster rivals, and that a scripted player
   wins each on at least one of ten rivers. Of 40 Night rivers, one who only tickles and leaps wins 8 at
   most, and one who also picks, dangles and shelters wins at least 20. The first wins 30 or more at Dawn.
