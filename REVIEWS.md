@@ -49,3 +49,56 @@ with `finger: 1` and on "Tail" with `finger: 2`, and then `finger_up` for each. 
 - **Layout:** 1,081 windows from 320 to 1,920 each way, with a mouse and with touch, with the ten longer
   hints and every mix of worn tricks put in. Nothing lay over the ox's and the ring's lane, and no button moved.
 - **Not tried:** listening to the sound, a screen reader, and any other browser.
+
+## 2027-01-08, a second review, of cb21f16
+
+This looked where the first didn't, and found one small bug, in the drawing. The first review's bug and
+questions are still open, since the code hasn't changed.
+
+### Bug: rivals stand on top of each other on the beach
+
+**Input.** Choose Dusk, start the race, press nothing, and look at the beach as the ox lands. It depends on
+the river, and showed in two of five races in Chromium at 1280 by 720. To repeat it exactly, call
+`play(Race(:dusk, 1), :skilled)` from rules/players.tests, and read each rival's `at`.
+
+**The right answer.** Each rival who's ashore can be seen, with the medal that gives its place. The code
+means that too: rivals.stet says that "two who give way don't end up in one place".
+
+**What it did.** One rival hides another and its medal, until the calendar's page comes up. In one race the
+dog stood in front of the dragon, and seemed to have antlers. In the other, the dog hid the tiger, and the
+monkey wore the goat's horns. In the seeded race, the tiger and the dog both end at x = -332.2.
+
+Of the Dusk rivers with seeds 0 to 199, two rivals end less than 5 apart in 60 with no presses, and in 95
+with the skilled player. A rival is over 60 wide. The places and the calendar are still right.
+
+### For the owner to decide
+
+- **Should the letter keys work on a keyboard that isn't set to Latin letters?** With a Russian layout, the
+  E key types "у" and dangles nothing, and A, W and P do nothing either. Nor does D with a Greek one. The
+  arrows and Esc stand in for those, but E is the peach's only key.
+- **Should it be playable in a high-contrast theme?** With forced colors, light or dark, all nine gauges
+  vanish: the five for the tricks and the four for what the ox wants. In the light theme the river is white,
+  so swift water and the leap's ring, while it's over the water, can hardly be seen.
+- **Should Mute work during a pause?** It's in sight behind the dialog. A click or a tap on it counts as one
+  outside the dialog, so the race goes on at once, with the sound still on.
+
+### What was tried
+
+All but the seeded races were on the built site in Chromium. Touch, layouts and themes were emulated.
+
+- **Whole races, read from the page:** 72, as 24 in a row on each crossing, with random or careful keys and
+  early, timely or no leaps. The wheel, the list, the medals and the rat's place and time agreed with the order
+  seen at the shoreline. The tally came to 16, the rat stayed on a phone's screen after his leap, and a reload
+  showed the right best. Elements and listeners didn't pile up, and the heap grew by about 1 MB in 24 races.
+- **The gap that README.md names,** of eyes that keep moving: in 400 seeded Night races by four kinds of
+  player, he followed an urge that he wasn't looking at for 1.3 s at most.
+- **Sound, by recording the notes:** none starts while muted or paused, unmuting in mid-race works, and a race
+  with a key mashed peaks at 0.3 of full volume.
+- **Input:** long presses, quick taps, drumming on Leap as it opens, a double click on Pause, a held Enter, the
+  number pad, a real second tab, the Back button, and dismissing a failed save's notice during a pause. A thumb
+  that slides 18 px on a button loses its press, so try that too when mending the first review's bug.
+- **Looks:** dark mode, savouring on a small phone at Night with reduced motion, and the welcome page and the
+  pause in seven small windows, down to 640 by 280.
+- **A slow device:** the race's clock kept time with the processor slowed 4 times, and lost 6% at 6 times.
+- **Not tried:** a real phone, listening to the sound, and any other browser. Nor a screen reader, though every
+  button in the race has a name in the accessibility tree.
