@@ -1,5 +1,6 @@
-import test_tabs { BrowserTab, css, wait }
-import ./reading { gauge, start_race, wait_for_the_leap }
+import random
+import test_tabs { BoundingBox, BrowserTab, css, wait }
+import ./reading { gauge, start_race, wait_for_the_leap, wait_until }
 
 with test_tabs
 
@@ -16,7 +17,7 @@ fn put_finger_on(tab: BrowserTab, target: Str, finger: Int) {
 }
 
 fn rest_on_the_water(tab: BrowserTab, finger: Int) {
-  tab.finger_down(css(".scene"), 230.0, 380.0, finger: finger)
+  tab.finger_down(css(".scene"), -230.0, 60.0 * F64(finger + 1), finger: finger)
 }
 
 test "two thumbs that overlap each do their trick, once" {
@@ -76,4 +77,95 @@ test "Pause holds the race with a thumb on the water, and after both have lifted
   tab.finger_up(finger: 1)
   wait(1s)
   expect tab.is_visible("Swim on")
+}
+
+// What a finger can land on early in a race. Peach and Leap are still disabled, and the standings
+// let a touch through to the water.
+table Place | selector: Str {
+  left_ear  | ".for-left_ear"
+  right_ear | ".for-right_ear"
+  horns     | ".for-horns"
+  tail      | ".for-tail"
+  peach     | ".for-peach"
+  leap      | ".leap"
+  mute      | ".corner button:last-child"
+  opinions  | ".opinions"
+  water     | ".standings p"
+}
+
+// The buttons that answer a step: a trick's by its gauge falling, and Mute by its name changing.
+fn answers_to(tab: BrowserTab, step: fn()) -> List<Place> {
+  tricks = [Place.left_ear, :right_ear, :horns, :tail, :peach]
+  (before, was_muted) = (tricks.map(it => gauge(tab, it.selector)), tab.is_visible("Unmute"))
+  step()
+  wait(750ms)
+  var answers = tricks.filter(it => gauge(tab, it.selector) < before[Int(it)])
+  if tab.is_visible("Unmute") != was_muted { answers.push(:mute) }
+  answers
+}
+
+test "a button answers a finger as it lands, and nothing else that any of three fingers does" {
+  set_time_limit(400s)
+  tab = race_on_a_phone()
+  var rng = random.new(each(0..8)), fingers = Map<Int, BoundingBox>()
+
+  // That's over before the first wave.
+  for _ in 0..10 {
+    finger = 1 + rng.below(3)
+    if fingers.get(finger) is not some(box) {
+      place = Place.all[rng.below(Place.all.size)]
+      expected = [place].filter(it => it is not :peach | :leap | :opinions | :water)
+      expect answers_to(tab, () => put_finger_on(tab, css(place.selector), finger)) == expected
+      fingers[finger] = tab.bounding_box(css(place.selector))
+    } else if rng.chance(0.5) {
+      (x, y) = (box.x + 60.0 * rng.float(), box.y + 50.0 * rng.float())
+      expect answers_to(tab, () => tab.finger_move(css(".game"), x, y, finger: finger)) == []
+    } else {
+      expect answers_to(tab, () => tab.finger_up(finger: finger)) == []
+      _ = fingers.swap_remove(finger)
+    }
+  }
+}
+
+// Each button that's neither a trick's nor Leap, and then something that shows it has been pressed.
+const tour = [
+  (".choice.at-dusk", ".game.at-dusk"),
+  ("[aria-label=Unmute]", "[aria-label=Mute]"),
+  ("[aria-label=Mute]", "[aria-label=Unmute]"),
+  (".welcome .primary", ".dashboard"),
+  ("[aria-label=Pause]", ".game.paused"),
+  ("dialog .primary", ".game:not(.paused) .dashboard"),
+  ("[aria-label=Pause]", ".game.paused"),
+  ("dialog button:not(.primary)", ".welcome"),
+]
+
+fn tap_with(tab: BrowserTab, selector: Str, finger: Int) {
+  tab.finger_down(css(selector), 15.0, 15.0, finger: finger)
+  tab.finger_up(finger: finger)
+}
+
+test "every other button takes one press from a tap, however many fingers rest on the screen" {
+  set_time_limit(240s)
+  tab = race_on_a_phone()
+  tab.reload()
+  resting = each(0..3)
+  for finger in 1..=resting { rest_on_the_water(tab, finger) }
+  for (button, sign) in tour {
+    expect not tab.is_visible(css(sign))
+    tap_with(tab, button, resting + 1)
+    wait(400ms)
+    expect tab.is_visible(css(sign))
+  }
+}
+
+test "the calendar's buttons take a tap while a thumb still rests where it did in the race" {
+  set_time_limit(400s)
+  (button, sign) = each((".primary", ".dashboard"), ("button:not(.primary)", ".welcome"))
+  tab = race_on_a_phone()
+  tab.resize(1_024, 768)
+  rest_on_the_water(tab, 1)
+  wait_for_the_leap(tab)
+  wait_until(() => tab.is_visible("Race again"))
+  tap_with(tab, ".results {button}", 2)
+  expect tab.is_visible(css(sign))
 }
