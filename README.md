@@ -23,6 +23,8 @@ Press a key or a button, or touch that part of the ox, and the rat runs there to
 | Space | | The one leap, once the shore is near. A ring shows where it would land. |
 | Esc or P | | Pauses, as leaving the tab does. |
 
+A click outside the pause's dialog resumes the race, even if it's on Mute, and does nothing else.
+
 A trick is only one more urge, beside getting across, eating reeds and avoiding eddies. Reeds tempt
 him more the longer he goes without. Golden arrows mark swift water. A wave that catches the rat on
 an ear or the tail leaves him clinging for two and a half seconds. A short leap ends in a slow paddle,
@@ -120,6 +122,13 @@ that of a failed save, waits until you pause or are ashore.
   runs. That all of that reach is clear is tested in 138 windows, with a mouse and with a touch screen,
   at the browser's usual text size. Three dashing finishes are also watched until he lands, and a
   chase is looked at as the ring reaches the sand.
+
+**Each press of a button counts once, however many fingers are on the screen.** A finger presses a trick,
+Leap, Pause or Mute as it lands, and does nothing if that button is disabled then. It presses any other
+button as it lifts, so that the paper under it can still be scrolled. A finger can't scroll or zoom the
+river, or anything else while the race runs, since the browser would then hide the other fingers.
+- Only tested, on an emulated touch screen: three fingers that land, slide and lift at random, every
+  button with another finger down, the mouse, Enter, and a bare click like a screen reader's.
 
 **Each crossing keeps your best result.**
 - Proved: a first result becomes its crossing's best. A later one replaces it if it has a better place,

@@ -42,6 +42,9 @@ kbd kbd { border: none; border-radius: 0.25rem; font-weight: 700; color: var(--p
   background: linear-gradient(color-mix(in srgb, var(--sky) 32%, var(--water)), var(--water) 65%);
 }
 
+/* Once the browser takes a finger for a scroll or a pinch, it tells the page of no other. */
+.racing, .scene { touch-action: none; }
+
 /* Everything that lies over the river is cut from the same paper. */
 .paper {
   border: 2px solid var(--ink);

@@ -5,6 +5,7 @@ import ./art/scene { Scene }
 import ./game
 import ./hints { hint_for }
 import ./keys
+import ./panels/button { Button }
 import ./panels/opinions { Opinions }
 import ./panels/pad { Pad }
 import ./panels/pause { Paused }
@@ -31,6 +32,7 @@ fn press(event: KeyEvent) {
 view Page() {
   <main
     class="game light at-{game.race.crossing.name}"
+    class.racing={game.phase == :racing}
     class.paused={game.phase == :paused}
     on.keydown={press(event)}
   >
@@ -39,8 +41,8 @@ view Page() {
       <Welcome/>
     } else if game.phase == :finished and game.calendar is some(calendar) {
       <Results calendar={calendar} tally={game.race.peaches.tally()}>
-        <button class="primary" on.click={game.race_again()}>"Race again"</button>
-        <button on.click={game.line_up(game.race.crossing)}>"Choose a crossing"</button>
+        <Button class="primary" on.press={game.race_again()}>"Race again"</Button>
+        <Button on.press={game.line_up(game.race.crossing)}>"Choose a crossing"</Button>
       </Results>
     } else {
       <Standings race={game.race}/>
@@ -54,18 +56,19 @@ view Page() {
 view Corner() {
   <div class="corner">
     if game.phase is :racing | :paused {
-      <button class="paper icon" aria-label="Pause" on.click={game.pause()}>
+      <Button class="paper icon" aria-label="Pause" is_instant={true} on.press={game.pause()}>
         <Icon name={icons.pause}/>
-      </button>
+      </Button>
     }
     if game.phase != :finished {
-      <button
+      <Button
         class="paper icon"
         aria-label={if sound.is_on { "Mute" } else { "Unmute" }}
-        on.click={sound.toggle()}
+        is_instant={true}
+        on.press={sound.toggle()}
       >
         <Icon name={if sound.is_on { icons.volume_2 } else { icons.volume_x }}/>
-      </button>
+      </Button>
     }
   </div>
 }

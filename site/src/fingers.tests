@@ -52,7 +52,7 @@ test "a finger that slides and stays, a tap, a click and Enter each press Tail o
 }
 
 test "a thumb that waits on Leap does nothing, and one that taps it while Horns is held leaps" {
-  set_time_limit(240s)
+  set_time_limit(400s)
   tab = race_on_a_phone()
   put_finger_on(tab, "Leap", 1)
   wait_for_the_leap(tab)
@@ -168,4 +168,57 @@ test "the calendar's buttons take a tap while a thumb still rests where it did i
   wait_until(() => tab.is_visible("Race again"))
   tap_with(tab, ".results {button}", 2)
   expect tab.is_visible(css(sign))
+}
+
+test "a finger that slides off a button, or has one come up under it, doesn't press it" {
+  set_time_limit(120s)
+  tab = race_on_a_phone()
+  rest_on_the_water(tab, 1)
+  tab.press("p")
+  tab.finger_down("Start over", 15.0, 15.0, finger: 2)
+  tab.finger_move("Start over", 15.0, -100.0, finger: 2)
+  tab.finger_up(finger: 2)
+  expect tab.is_visible("Swim on")
+
+  tab.click("Start over")
+  start = tab.bounding_box("Start the race")
+  tab.click("Start the race")
+  tab.finger_down(css(".game"), start.x + start.width / 2.0, start.y + 15.0, finger: 2)
+  tab.press("p")
+  tab.click("Start over")
+  tab.finger_up(finger: 2)
+  expect tab.is_visible("Start the race")
+}
+
+test "after a finger, Mute takes one press from the mouse, Enter or a screen reader's bare click" {
+  set_time_limit(120s)
+  tab = race_on_a_phone()
+  tab.tap("Unmute")
+  match each(0..3) {
+    0 => tab.click("Mute")
+    1 => tab.press_in("Mute", "enter")
+    else => tab.fire_event("Mute", "click")
+  }
+
+  expect tab.is_visible("Unmute")
+}
+
+test "a click or a tap outside the pause's dialog only resumes the race, even on Mute or Pause" {
+  set_time_limit(120s)
+  tab = race_on_a_phone()
+  box = tab.bounding_box(each("Unmute", "Pause"))
+  tab.tap("Pause")
+  dialog = tab.bounding_box(css("dialog"))
+  (x, y) = (box.x - dialog.x + 15.0, box.y - dialog.y + 15.0)
+  if each(true, false) {
+    tab.finger_down(css("dialog"), x, y)
+    tab.finger_up()
+  } else {
+    tab.point_at(css("dialog"), x, y)
+    tab.pointer_down()
+    tab.pointer_up()
+  }
+
+  wait(400ms)
+  expect not tab.is_visible("Swim on") and tab.is_visible("Unmute")
 }

@@ -8,4 +8,4 @@
   user-select: none;
 }
 
-.spot { fill: transparent; cursor: pointer; touch-action: none; -webkit-tap-highlight-color: transparent; }
+.spot { fill: transparent; cursor: pointer; -webkit-tap-highlight-color: transparent; }

@@ -19,7 +19,6 @@ button {
   height: auto;
   padding: 0.45rem 0.5rem;
   line-height: 1.15;
-  touch-action: manipulation;
   --gauge-color: var(--jade);
 }
 button:active { translate: 0 2px; }

@@ -3,22 +3,24 @@ import widgets/shortcuts { KeyCaps }
 import ../game
 import ../keys { control_for }
 import ../rules/tricks { Trick }
+import ./button { Button }
 
 pub view Pad() {
   live leap = game.race.possible_leap()
 
   <section class="pad" aria-label="Tricks">
     for trick in Trick.all { <TrickButton trick={trick}/> }
-    <button
+    <Button
       class="paper leap"
       class.ready={@leap?.reaches_shore() else false}
       aria-label="Leap"
+      is_instant={true}
       disabled={@leap is none}
-      on.click={game.leap()}
+      on.press={game.leap()}
     >
       <KeyCaps keys="space"/>
       <strong>"Leap"</strong>
-    </button>
+    </Button>
   </section>
 }
 
@@ -28,13 +30,14 @@ view TrickButton(trick: Trick) {
   live is_worn_out = game.race.ox.is_tired_of(trick)
   live peaches: Int? = if trick == :peach { game.race.peaches.carried() } else { none }
 
-  <button
+  <Button
     class="paper for-{trick.name}"
     class.worn={@is_worn_out}
     aria-label={@control.label}
     aria-describedby="effect-{trick.name}"
+    is_instant={true}
     disabled={@peaches == 0}
-    on.click={game.send_rat(trick)}
+    on.press={game.send_rat(trick)}
   >
     <span class="name"><KeyCaps keys={@control.keys[0]}/><strong>{@control.label}</strong></span>
     <small id="effect-{trick.name}">
@@ -42,5 +45,5 @@ view TrickButton(trick: Trick) {
       if @is_worn_out { "rest it" } else { {@control.effect} }
     </small>
     <span class="gauge"><span style.width="{@power}%"></span></span>
-  </button>
+  </Button>
 }

@@ -1,6 +1,7 @@
 // The dialog that holds the race, with a reminder of how to play.
 import widgets/dialog
 import ../game
+import ./button { Button }
 import ./welcome { HowToPlay }
 
 pub view Paused() {
@@ -15,8 +16,8 @@ pub view Paused() {
       <h2>"The river can wait"</h2>
       <HowToPlay/>
       <div class="row">
-        <button class="primary" autofocus on.click={game.start()}>"Swim on"</button>
-        <button on.click={game.line_up(game.race.crossing)}>"Start over"</button>
+        <Button class="primary" autofocus on.press={game.start()}>"Swim on"</Button>
+        <Button on.press={game.line_up(game.race.crossing)}>"Start over"</Button>
       </div>
     </div>
   </dialog.Dialog>

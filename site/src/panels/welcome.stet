@@ -4,6 +4,7 @@ import ../art/fruit { PeachPicture }
 import ../game
 import ../rules/river { Crossing }
 import ../words { ordinal, seconds }
+import ./button { Button }
 
 pub view Welcome() {
   <section class="paper welcome">
@@ -16,16 +17,16 @@ pub view Welcome() {
     <HowToPlay/>
     <div class="choices">
       for crossing in Crossing.all { <Choice crossing={crossing}/> }
-      <button class="primary" autofocus on.click={game.start()}>"Start the race"</button>
+      <Button class="primary" autofocus on.press={game.start()}>"Start the race"</Button>
     </div>
   </section>
 }
 
 view Choice(crossing: Crossing) {
-  <button
+  <Button
     class="choice at-{crossing.name}"
     aria-pressed={crossing == game.race.crossing}
-    on.click={game.line_up(crossing)}
+    on.press={game.line_up(crossing)}
   >
     <strong>{crossing.title}</strong>
     <small>
@@ -35,7 +36,7 @@ view Choice(crossing: Crossing) {
         {crossing.blurb}
       }
     </small>
-  </button>
+  </Button>
 }
 
 pub view HowToPlay() {
