@@ -1,8 +1,9 @@
+import random
 import ./peaches { Tally }
-import ./players { play }
+import ./players { Player, play, press_as, press_at_random }
 import ./race { Race }
 import ./rivals { Rival }
-import ./river { shore_y }
+import ./river { Crossing, shore_y }
 
 // The dragon's whiskers reach furthest, to 56 from his middle as he bobs. A medal is narrower.
 const widest_face = 112.0
@@ -25,4 +26,36 @@ test "the dog doesn't hide the tiger on the Dusk river of seed 1, whose result i
     == "snake 55560, goat 56690, rooster 58555, monkey 59515, dog 65865, pig 67320"
   expect race.peaches.tally() == Tally { fed: 4, washed_away: 0, kept: 0, missed: 12 }
   expect not does_one_hide_another(race.rivals)
+}
+
+// Plays a whole race, and looks at the rivals after every tick.
+fn expect_a_tidy_beach(take race: Race, press: fn(edit Race)) {
+  while not race.is_over() {
+    expect race.clock_ms < 150_000
+    before = race.rivals.map(it => it.at.x)
+    press(edit race)
+    _ = race.tick()
+    expect not does_one_hide_another(race.rivals)
+    for i, rival in race.rivals {
+      // That's a tenth of a body in a tick.
+      expect (rival.at.x - before[i]).abs() < 6.4
+      if race.ox.is_ashore() and rival.at.y >= shore_y {
+        expect (rival.at.x - race.ox.at.x).abs() > 100.0
+      }
+    }
+  }
+}
+
+test "on 100 rivers of each crossing, no rival on the beach hides another, jumps or blocks the ox" {
+  set_time_limit(600s)
+  (crossing, player) = (each(Crossing.all), each(Player.idle, Player.skilled))
+  for seed in 0..100 {
+    expect_a_tidy_beach(Race(crossing, seed), (edit race) => press_as(edit race, player))
+  }
+}
+
+test "nor does one when the ox is steered at random" (crossing: Crossing, seed: u32) {
+  set_time_limit(240s)
+  var rng = random.new(seed)
+  expect_a_tidy_beach(Race(crossing, seed), (edit race) => press_at_random(edit race, edit rng))
 }

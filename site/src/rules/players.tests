@@ -6,19 +6,22 @@ import ./tricks { Trick }
 
 pub type Player = idle | mashing | tickling | skilled
 
-// Plays until everyone is ashore, with five moves a second at most.
+// Plays until everyone is ashore.
 pub fn play(take race: Race, player: Player) -> Race {
   while race.arrivals.calendar() is none {
     expect race.clock_ms < 120_000
-    if race.clock_ms % 200 == 0 and player != :idle {
-      if race.possible_leap() is some(leap) and leap.reaches_shore() { _ = race.leap() }
-      if next_move(race, player) is some(trick) { race.send_rat(trick) }
-    }
-
+    press_as(edit race, player)
     _ = race.tick()
   }
 
   race
+}
+
+// Call this before each tick. A player makes five moves a second at most.
+pub fn press_as(edit race: Race, player: Player) {
+  if race.clock_ms % 200 != 0 or player == :idle { return }
+  if race.possible_leap() is some(leap) and leap.reaches_shore() { _ = race.leap() }
+  if next_move(race, player) is some(trick) { race.send_rat(trick) }
 }
 
 // Call this before each tick, for a player who presses about two keys a second without looking.
