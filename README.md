@@ -100,6 +100,14 @@ rat has reached shore as soon as he's over the shoreline.
 - Only tested: how far each has come, and that they all get there, on generated rivers with random
   keys. A page test reads back the wheel and the list.
 
+**No rival who's ashore hides the face or medal of another.** They spread out as they near the beach, and
+shuffle along it to make room for the ox or a newcomer. They may stand beyond the window's edge, and those
+who are still swimming may overlap.
+- Proved: spreading them out moves them only sideways.
+- Only tested: that they stand a face's width apart, never jump, and are clear of the ox once he has landed.
+  That's checked after every tick on 100 rivers of each crossing, with no presses and with skilled play,
+  and on more with random keys.
+
 **The year typed in "Born in" is the zodiac year.** The page doesn't ask for the day, so someone born
 before that year's lunar New Year gets the wrong sign unless they type the year before. It says so by
 the field, and a screen reader gives that as the field's description.

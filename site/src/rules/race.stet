@@ -6,7 +6,7 @@ import ./ox { Ox }
 import ./peaches { Peaches }
 import ./rat { Leap, Rat }
 import ./rider { Rider, spot }
-import ./rivals { Rival, has_all_ten, line_up }
+import ./rivals { Rival, has_all_ten, line_up, spread_out }
 import ./river { Crossing, River, peach_spots, shore_y }
 import ./tricks { Trick }
 import ./units { tick_ms }
@@ -219,6 +219,7 @@ pub fn Race.tick(edit self) -> List<Event> {
   }
 
   for edit rival in @rivals { rival.swim(@clock_ms, @ox.at) }
+  spread_out(edit @rivals, @ox.at.x)
 
   // These steps show that no trick is done in a tick when he's fed, so each finds him only rested.
   spec rested = @ox

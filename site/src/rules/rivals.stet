@@ -31,6 +31,13 @@ const entrants = [
 
 const luck_ms = 3_000
 
+// Two rivals on the beach stand at least this far apart, which is a little more than a face's
+// width.
+const elbow_room = 115.0
+
+// They start to make that room this far out, so that nobody has to jump aside when one lands.
+const shallows = 400.0
+
 pub data Rival { key animal: Animal, lane: F64, pace: Pace, lands_at_ms: Int, at: Point }
 
 // A race that left one out could never have a calendar.
@@ -69,7 +76,7 @@ fn Rival.share_crossed(self, clock_ms: Int) -> F64 {
 fn Rival.clear_of(self, ox_at: Point) -> F64 {
   if not (-300.0 < @at.y - ox_at.y < 300.0) { return @lane }
 
-  // Each lane keeps a different distance, so that two who give way don't end up in one place.
+  // Each lane keeps a different distance, so that two who give way are seldom in one place.
   spread = (@lane - ox_at.x).clamp(-100.0, 100.0) * 0.4
   if @at.x < ox_at.x {
     min(@lane, ox_at.x - 195.0 + spread)
@@ -77,3 +84,35 @@ fn Rival.clear_of(self, ox_at: Point) -> F64 {
     max(@lane, ox_at.x + 195.0 + spread)
   }
 }
+
+// Whoever is nearest to the ox's line stays put, and each of the others moves outward until it's
+// clear of those within. So nobody is pushed into his way.
+pub fn spread_out(edit rivals: List<Rival>, ox_x: F64) {
+  // This moves them only sideways, so it can't change who lands when.
+  claim rivals.size == old rivals.size
+  claim every i, was in old rivals {
+    identical(rivals[i], Rival { ..was, at: Point { ..was.at, x: rivals[i].at.x } })
+  }
+
+  var row = List<Int>()
+  for i, rival in rivals {
+    if rival.room_needed() > 0.0 { row.push(i) }
+  }
+
+  row.sort_by(i => (rivals[i].at.x - ox_x).abs())
+  for rank, outer in row {
+    var x = rivals[outer].at.x
+    for inner in row[..rank] {
+      room = min(rivals[inner].room_needed(), rivals[outer].room_needed())
+      x = if x < ox_x {
+        min(x, rivals[inner].at.x - room)
+      } else {
+        max(x, rivals[inner].at.x + room)
+      }
+    }
+
+    rivals[outer].at.x = x
+  }
+}
+
+fn Rival.room_needed(self) -> F64 { elbow_room * (1.0 - (shore_y - @at.y) / shallows) }
