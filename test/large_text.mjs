@@ -1,24 +1,118 @@
 #!/usr/bin/env node
-// The race's layout, with the browser's text made larger.
+// The race's layout at each size of the browser's text, in windows from the smallest phone's up.
 import assert from "node:assert/strict";
 import { with_tab } from "./support/chromium.mjs";
 
-function buttons_cut_off() {
-  const buttons = [...document.querySelectorAll("button")];
-  if (buttons.length !== 8) return ["there aren't eight buttons"];
-  return buttons.filter((button) => {
-    const box = button.getBoundingClientRect();
-    return box.left < 0 || box.top < 0 || box.right > innerWidth || box.bottom > innerHeight;
-  }).map((button) => button.ariaLabel);
+// Phones, both sides of each change in the layout, and more that are drawn at random.
+function windows() {
+  const sizes = [[320, 568], [360, 700], [390, 844], [768, 1024], [720, 1280], [980, 981]];
+  for (const short of [320, 370, 500, 501, 568, 660, 661, 1440]) {
+    for (const long of [568, 660, 661, 980, 981, short * 4]) if (long > short) sizes.push([short, long]);
+  }
+
+  let seed = 1;
+  const below = (limit) => (seed = (seed * 48271) % 2147483647) % limit;
+  for (let i = 0; i < 30; i++) sizes.push([320 + below(700), 568 + below(900)]);
+  return sizes.flatMap(([short, long]) => [[short, long], [long, short]]);
+}
+
+// How far the ox is drawn from his crown, in the river's units. The horns' spot is 104 across.
+function reach_of_ox() {
+  const spot = find(".spot.at-horns").getBoundingClientRect(), scale = spot.width / 104;
+  const [x, y] = [spot.x + spot.width / 2, spot.y + spot.height / 2];
+  const parts = [...document.querySelectorAll(".scene :is(.ox, .wet, .tail, .leg)")]
+    .map((part) => part.getBoundingClientRect());
+  return {
+    side: Math.max(...parts.flatMap((part) => [x - part.left, part.right - x])) / scale,
+    back: Math.max(...parts.map((part) => y - part.top)) / scale,
+  };
+}
+
+// Names all that's wrong with the layout. `reach` is where the ox or the ring can be.
+function faults(reach) {
+  const all = (selector) => [...document.querySelectorAll(selector)];
+  const box = (it) => it.getBoundingClientRect();
+  const name = (it) => it.ariaLabel ?? (it.textContent || it.className);
+  const holds = (a, b) => a.left <= b.left && b.right <= a.right && a.top <= b.top && b.bottom <= a.bottom;
+  const meets = (a, b) => a.left < b.right && b.left < a.right && a.top < b.bottom && b.top < a.bottom;
+  const found = [], screen = new DOMRect(0, 0, innerWidth, innerHeight);
+
+  const spot = box(find(".spot.at-horns")), scale = spot.width / 104;
+  const lane = new DOMRect(
+    spot.x + (52 - reach.side) * scale, spot.y + (52 - reach.back) * scale,
+    2 * reach.side * scale, (reach.back + reach.ahead) * scale,
+  );
+  if (!holds(screen, lane) || scale < 0.33) found.push("the ox's lane is cut off or tiny");
+  if (all("button").length !== 8) found.push("there aren't eight buttons");
+
+  const panels = all(".hint p, .opinions, button, .standings p");
+  for (const it of [...panels, ...all(".course, .marker")]) {
+    if (!holds(screen, box(it))) found.push(`${name(it)} is cut off`);
+    if (meets(lane, box(it))) found.push(`${name(it)} lies over the ox or the ring`);
+  }
+
+  for (const it of panels) {
+    if (panels.some((other) => other !== it && meets(box(it), box(other)))) found.push(`${name(it)} is covered`);
+  }
+
+  // Only the last of the ox's wants changes its words, and the strongest is in bold.
+  const wants = all(".opinions li"), last = wants[3].querySelector(".name");
+  for (const words of ["Chase peach", "Go straight", "Heed the rat"]) {
+    last.textContent = words;
+    for (const it of wants) it.classList.toggle("strongest", it.textContent !== "Heed the rat");
+    for (const it of all(".opinions :is(h2, .name), .pad :is(.name, small), .hint p, .standings p > *")) {
+      const text = document.createRange();
+      text.selectNodeContents(it);
+      const { left, right } = box(text), room = box(it.closest("button, p") ?? it);
+      if (left < room.left || right > room.right) found.push(`"${it.textContent}" spills over`);
+    }
+  }
+
+  return [...new Set(found)];
+}
+
+function label_sizes() {
+  return [".leap strong", ".opinions .name", ".hint p", ".clock"]
+    .map((selector) => parseFloat(getComputedStyle(find(selector)).fontSize));
+}
+
+const set_text_size = (tab, standard) => tab.send("Page.setFontSizes", { fontSizes: { standard } });
+
+// Stops at the longest hint, while the camera is still following the ox.
+async function race_to_the_leap(tab) {
+  await tab.start_race();
+  const straight = await tab.run(reach_of_ox);
+  await tab.press("ArrowLeft");
+  await tab.wait(850);
+  const turned = await tab.run(reach_of_ox);
+  await tab.press("ArrowDown");
+  await tab.wait_for(".landing");
+  assert.match(await tab.run(() => find(".hint").textContent), /^Get to the horns/);
+
+  // rules/reach.tests works out how far the ring's center goes, and it's 90 by 46 with its stroke.
+  const side = Math.max(straight.side, turned.side, 106 + 45);
+  return { side, back: Math.max(straight.back, turned.back), ahead: 555 + 23 };
 }
 
 await with_tab(async (tab) => {
-  await tab.start_race();
-  for (const text_size of [20, 24]) {
-    await tab.send("Page.setFontSizes", { fontSizes: { standard: text_size } });
-    for (const [width, height] of [[320, 568], [360, 700], [390, 844], [568, 320]]) {
+  const reach = await race_to_the_leap(tab), spoiled = [];
+  for (const has_touch of [true, false]) {
+    await tab.send("Emulation.setTouchEmulationEnabled", { enabled: has_touch });
+    assert.equal(await tab.run(() => matchMedia("(pointer: coarse)").matches), has_touch);
+    for (const [width, height] of windows()) {
       await tab.resize(width, height);
-      assert.deepEqual(await tab.run(buttons_cut_off), [], `${text_size} px at ${width} by ${height}`);
+      let before = [0, 0, 0, 0];
+      for (const text_size of [16, 18, 20, 22, 24]) {
+        await set_text_size(tab, text_size);
+        const found = await tab.run(faults, reach), sizes = await tab.run(label_sizes);
+        if (sizes.some((size, i) => size < before[i])) found.push("a label shrank");
+        if (width >= 1280 && height >= 800 && sizes.some((size, i) => size <= before[i])) found.push("a label didn't grow");
+        before = sizes;
+        const device = `${width} by ${height}${has_touch ? " with touch" : ""}`;
+        if (found.length > 0) spoiled.push(`${text_size} px at ${device}: ${found.join(", ")}`);
+      }
     }
   }
+
+  assert.equal(spoiled.length, 0, `${spoiled.length} layouts are spoiled:\n${spoiled.join("\n")}`);
 });
