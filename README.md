@@ -7,7 +7,7 @@ their new order. A race takes about a minute, and Dawn, Dusk and Night are each 
 It's written in Stet, whose pages are experimental. It has been tried only in Chromium.
 
     stet run --watch    # serves it, and needs Node 22.15 or later
-    stet test
+    stet test --scripts # the scripts in test/ need Node and Chromium
     stet prove
 
 ## How to play
@@ -121,15 +121,18 @@ the field, and a screen reader gives that as the field's description.
 - Only tested: when the leap opens, how far it goes, that he comes down in the ring, and when it beats
   the ox.
 
-**Whenever you can leap, you can see the whole ring.** In every window from 320 by 568 or 568 by 320 up,
-no panel, button or hint lies over the ring or the ox, and no button moves during a race. The river is
-drawn smaller where that takes more room. Only the pause's dialog covers them, and a notice, such as
-that of a failed save, waits until you pause or are ashore.
+**Whenever you can leap, you can see the whole ring and the whole Leap button.** In every window from 320
+by 568 or 568 by 320 up, with the browser's text at 16 to 24 pixels, every button of the race is whole, and
+no label is cut off or runs into another. No panel, button or hint lies over the ring or the ox, and no
+button moves during a race. The river is drawn smaller where that takes more room, and the race's text stops
+growing where there's none left, so on the smallest phones it doesn't grow at all. Only the pause's dialog
+covers them, and a notice, such as that of a failed save, waits until you pause or are ashore.
 - Proved: the ox never passes the top speed that the tests leave room for.
 - Only tested: how far the ring reaches at that speed, for every heading and every step of the rat's
-  runs. That all of that reach is clear is tested in 138 windows, with a mouse and with a touch screen,
-  at the browser's usual text size. Three dashing finishes are also watched until he lands, and a
-  chase is looked at as the ring reaches the sand.
+  runs. That all of that reach is clear, and that the buttons and labels fit, is tested in about 140 windows,
+  with a mouse and with a touch screen, at five sizes of text. At the usual size, three dashing finishes are
+  also watched until he lands, and a chase is looked at as the ring reaches the sand. The first screen, the
+  pause and the calendar keep the larger text, and are tested at 24 pixels for anything that's too wide.
 
 **Each press of a button counts once, however many fingers are on the screen.** A finger presses a trick,
 Leap, Pause or Mute as it lands, and does nothing if that button is disabled then. It presses any other
@@ -175,7 +178,8 @@ and at Night, was only seen in pictures.
 ## The code
 
 In site/src, rules/ has the race, with no vars or views. game.stet has the state and the frame loop,
-art/ has the SVG, and panels/ has the HTML that lies over it.
+art/ has the SVG, and panels/ has the HTML that lies over it. The scripts in test/ drive the built site in
+Chromium, for the settings that Stet's page tests can't change.
 
 Of Stet's parts it uses the look, icons, dialog and shortcuts. It leaves out extra/data_table, since the
 calendar is a ranked list whose order mustn't be sorted or filtered. It leaves out toasts, since a

@@ -10,10 +10,23 @@
   --gold: #f5bd42;
   --peach: #ffb877;
   --jade: #1f7d6d;
-  --margin: 1rem;
+  --margin: var(--unit);
   --radius: 12px;
   --font-heading: "Iowan Old Style", "Palatino Linotype", Palatino, Georgia, serif;
 }
+
+/* All that lies over the race is measured in --unit, and never in rem. It grows with the browser's
+   text until the window is as tight as the tightest one that has this layout at the usual size. */
+:root {
+  --largest-unit: min(100vw / 41.25, 100dvh / 31.25);
+  --usual-unit: 16px;
+  --unit: min(1rem, max(var(--usual-unit), var(--largest-unit)));
+}
+
+/* These are the look's own sizes, which it gives in rem. */
+.game { --text: 0.875; --small-text: 0.8125; --icon-button: 2; }
+.standings, .dashboard, .dashboard button, .corner button { font-size: calc(var(--text) * var(--unit)); }
+.corner button { width: calc(var(--icon-button) * var(--unit)); min-height: 0; aspect-ratio: 1; }
 
 .at-dawn { --water: #4fb3a9; --deep: #23807f; --foam: #effcf3; --sand: #f3dca4; --sky: #ffe3b8; }
 .at-dusk { --water: #5b7fb4; --deep: #38508c; --foam: #ffeadb; --sand: #efc08e; --sky: #ff8d68; }
@@ -26,8 +39,8 @@ kbd kbd { border: none; border-radius: 0.25rem; font-weight: 700; color: var(--p
    The scene is as large as it can be with that lane between the dashboard's panels, or above them. */
 .game {
   --lane-share: calc(360 / 930);
-  --pad-width: 21rem;
-  --dashboard-height: 9.75rem;
+  --pad-width: calc(21 * var(--unit));
+  --dashboard-height: calc(9.75 * var(--unit));
   --fits-between: calc((100vw - 2 * (var(--margin) + var(--pad-width))) / var(--lane-share));
   --fits-above: calc(100dvh - var(--margin) - var(--dashboard-height));
   --scene-height: min(100dvh, max(var(--fits-between), var(--fits-above)));
@@ -54,7 +67,7 @@ kbd kbd { border: none; border-radius: 0.25rem; font-weight: 700; color: var(--p
   box-shadow: 0 3px 0 rgb(0 0 0 / 0.25);
 }
 
-.gauge { display: block; height: 0.5rem; border-radius: 1rem; background: var(--paper-shade); }
+.gauge { display: block; height: calc(0.5 * var(--unit)); border-radius: 1rem; background: var(--paper-shade); }
 .gauge > span { display: block; height: 100%; border-radius: inherit; background: var(--gauge-color); }
 
 .dashboard {
@@ -78,22 +91,22 @@ kbd kbd { border: none; border-radius: 0.25rem; font-weight: 700; color: var(--p
 /* The hint goes above the buttons, beside the lane. */
 .hint {
   position: absolute;
-  inset: auto 0 calc(100% + 0.5rem) calc(50% + var(--lane-width) / 2 + 0.5rem);
+  inset: auto 0 calc(100% + 0.5 * var(--unit)) calc(50% + var(--lane-width) / 2 + 0.5 * var(--unit));
   text-align: center;
   pointer-events: none;
 }
 .hint p {
   display: inline-block;
   margin: 0;
-  padding: 0.45rem 1.1rem;
-  border-radius: 1.4rem;
-  font: 700 1.15rem/1.25 var(--font-heading);
+  padding: calc(0.45 * var(--unit)) calc(1.1 * var(--unit));
+  border-radius: calc(1.4 * var(--unit));
+  font: 700 calc(1.15 * var(--unit))/1.25 var(--font-heading);
   color: var(--paper);
   background: rgb(30 20 18 / 0.8);
 }
 .hint .urgent { background: var(--red); outline: 3px solid var(--gold); }
 
-.corner { position: absolute; inset: var(--margin) var(--margin) auto auto; display: flex; gap: 0.5rem; }
+.corner { position: absolute; inset: var(--margin) var(--margin) auto auto; display: flex; gap: calc(0.5 * var(--unit)); }
 
 /* Any notice of Stet's would lie over the ring or the buttons, so it waits for a pause or the shore. */
 :root:has(.game:not(.paused) .dashboard) #notices { display: none; }
@@ -101,32 +114,38 @@ kbd kbd { border: none; border-radius: 0.25rem; font-weight: 700; color: var(--p
 .paused .scene * { animation-play-state: paused !important; }
 
 @media (max-width: 980px) {
-  .hint p { font-size: 1rem; }
+  .hint p { font-size: var(--unit); }
 }
 
 /* An upright window has little room beside the lane, so the hint goes below it with the panels. */
 @media (orientation: portrait) {
-  .game { --dashboard-height: 12.5rem; --scene-height: var(--fits-above); }
+  .game { --dashboard-height: calc(12.5 * var(--unit)); --scene-height: var(--fits-above); }
   .hint { left: 0; }
 }
 
 /* On a phone, the panels are stacked, and the corner keeps clear of the ox's tail. */
 @media (max-width: 660px) and (orientation: portrait) {
-  :root { --margin: 0.5rem; }
-  .game { --dashboard-height: 15.5rem; }
-  .dashboard { flex-direction: column; align-items: stretch; gap: 0.5rem; --panel-width: auto; }
-  .hint p { padding: 0.3rem 0.8rem; font-size: 0.9rem; }
+  :root { --margin: calc(0.5 * var(--unit)); --largest-unit: min(100vw / 20, 100dvh / 35.5); }
+  .game { --dashboard-height: calc(15.5 * var(--unit)); }
+  .dashboard { flex-direction: column; align-items: stretch; gap: calc(0.5 * var(--unit)); --panel-width: auto; }
+  .hint p { padding: calc(0.3 * var(--unit)) calc(0.8 * var(--unit)); font-size: calc(0.9 * var(--unit)); }
   .corner { flex-direction: column-reverse; }
 }
 
 /* A phone on its side has room for the hint only in a top corner, beyond the ox's thought. */
 @media (max-height: 500px) and (orientation: landscape) {
-  :root { --margin: 0.5rem; font-size: 75%; }
-  .game { --pad-width: clamp(18rem, 38vw, 21rem); }
-  .hint { position: fixed; inset: 3.5rem var(--margin) auto calc(50% + var(--lane-width) * 0.75); }
+  :root {
+    --margin: calc(0.5 * var(--unit));
+    --largest-unit: min(100vw / 55, 100dvh / 26.75);
+    --usual-unit: 12px;
+    font-size: 75%;
+  }
+  .game { --pad-width: clamp(18 * var(--unit), 38vw, 21 * var(--unit)); }
+  .hint { position: fixed; inset: calc(3.5 * var(--unit)) var(--margin) auto calc(50% + var(--lane-width) * 0.75); }
 }
 
 @media (pointer: coarse) {
+  .game { --text: 1; --small-text: 0.875; --icon-button: 2.75; }
   kbd.shortcut { display: none; }
 }
 

@@ -94,25 +94,60 @@ async function race_to_the_leap(tab) {
   return { side, back: Math.max(straight.back, turned.back), ahead: 555 + 23 };
 }
 
-await with_tab(async (tab) => {
-  const reach = await race_to_the_leap(tab), spoiled = [];
+// Looks at the page as it stands, on every device. `look` names what's wrong with it.
+async function spoiled_layouts(tab, look) {
+  const spoiled = [];
   for (const has_touch of [true, false]) {
     await tab.send("Emulation.setTouchEmulationEnabled", { enabled: has_touch });
     assert.equal(await tab.run(() => matchMedia("(pointer: coarse)").matches), has_touch);
     for (const [width, height] of windows()) {
       await tab.resize(width, height);
-      let before = [0, 0, 0, 0];
-      for (const text_size of [16, 18, 20, 22, 24]) {
-        await set_text_size(tab, text_size);
-        const found = await tab.run(faults, reach), sizes = await tab.run(label_sizes);
-        if (sizes.some((size, i) => size < before[i])) found.push("a label shrank");
-        if (width >= 1280 && height >= 800 && sizes.some((size, i) => size <= before[i])) found.push("a label didn't grow");
-        before = sizes;
-        const device = `${width} by ${height}${has_touch ? " with touch" : ""}`;
-        if (found.length > 0) spoiled.push(`${text_size} px at ${device}: ${found.join(", ")}`);
+      for (const found of await look(width >= 1280 && height >= 800)) {
+        spoiled.push(`${width} by ${height}${has_touch ? " with touch" : ""}, ${found}`);
       }
     }
   }
+
+  return spoiled;
+}
+
+async function look_at_race(tab, reach, is_roomy) {
+  const spoiled = [];
+  let before = [0, 0, 0, 0];
+  for (const text_size of [16, 18, 20, 22, 24]) {
+    await set_text_size(tab, text_size);
+    const found = await tab.run(faults, reach), sizes = await tab.run(label_sizes);
+    if (sizes.some((size, i) => size < before[i])) found.push("a label shrank");
+    if (is_roomy && sizes.some((size, i) => size <= before[i])) found.push("a label didn't grow");
+    if (found.length > 0) spoiled.push(`at ${text_size} px: ${found.join(", ")}`);
+    before = sizes;
+  }
+
+  return spoiled;
+}
+
+// The other pages scroll down to make room, so their text is only cut off if it's too wide.
+function too_wide() {
+  return [...document.querySelectorAll(".welcome, dialog, .results, .scroll")]
+    .filter((it) => it.scrollWidth > it.clientWidth)
+    .map((it) => `${it.className} is too wide`);
+}
+
+await with_tab(async (tab) => {
+  const reach = await race_to_the_leap(tab);
+  const spoiled = await spoiled_layouts(tab, (is_roomy) => look_at_race(tab, reach, is_roomy));
+
+  await set_text_size(tab, 24);
+  await tab.start_race();
+  await tab.press("Escape");
+  await tab.wait_for("dialog");
+  spoiled.push(...await spoiled_layouts(tab, () => tab.run(too_wide)));
+  await tab.run(() => find("dialog .primary").click());
+  await tab.wait_for(".results");
+  spoiled.push(...await spoiled_layouts(tab, () => tab.run(too_wide)));
+  await tab.run(() => find(".results button:not(.primary)").click());
+  await tab.wait_for(".welcome");
+  spoiled.push(...await spoiled_layouts(tab, () => tab.run(too_wide)));
 
   assert.equal(spoiled.length, 0, `${spoiled.length} layouts are spoiled:\n${spoiled.join("\n")}`);
 });

@@ -50,7 +50,7 @@ function take_control() {
   window.next_frame = async () => {
     now += 50;
     for (const callback of callbacks.splice(0)) callback(now);
-    await scheduler.yield();
+    await scheduler.postTask(() => {}, { priority: "background" });
   };
   window.find = (selector) => document.querySelector(selector);
 }
@@ -91,11 +91,11 @@ class Tab {
     return this.run(async (ms) => { for (let gone = 0; gone < ms; gone += 50) await next_frame(); }, ms);
   }
 
+  // The page's timers keep to the real clock, so this does too.
   wait_for(selector) {
     return this.run(async (selector) => {
-      for (let frames = 0; !find(selector); frames++) {
-        if (frames === 2400) throw new Error(`there was no ${selector} within two minutes`);
-        await next_frame();
+      for (const deadline = Date.now() + 120_000; !find(selector); await next_frame()) {
+        if (Date.now() > deadline) throw new Error(`there was no ${selector} within two minutes`);
       }
     }, selector);
   }

@@ -1,7 +1,7 @@
 .pad {
   display: grid;
   grid-template: "peach tail leap" 1fr "left horns right" 1fr / 1fr 1fr 1fr;
-  gap: 0.5rem;
+  gap: calc(0.5 * var(--unit));
   width: var(--panel-width, var(--pad-width));
 }
 
@@ -15,14 +15,16 @@
 button {
   display: flex;
   flex-direction: column;
-  gap: 0.15rem;
+  gap: calc(0.15 * var(--unit));
   height: auto;
-  padding: 0.45rem 0.5rem;
+  min-height: 0;
+  padding: calc(0.45 * var(--unit)) calc(0.5 * var(--unit));
   line-height: 1.15;
   --gauge-color: var(--jade);
 }
 button:active { translate: 0 2px; }
-.name { display: flex; align-items: center; gap: 0.25rem; white-space: nowrap; }
+.name { display: flex; align-items: center; gap: calc(0.25 * var(--unit)); white-space: nowrap; }
+small { font-size: calc(var(--small-text) * var(--unit)); }
 .gauge { width: 100%; }
 .count { padding: 0 0.4em; border-radius: 1em; color: var(--ink); background: var(--peach); }
 
@@ -34,7 +36,7 @@ button:disabled { opacity: 1; color: #6e5e52; border-color: currentColor; backgr
 
 /* The smallest phones, on their sides, have a narrower pad. */
 @media (max-height: 500px) and (max-width: 660px) and (orientation: landscape) {
-  .pad { column-gap: 0.2rem; }
-  button { padding-inline: 0.1rem; }
+  .pad { column-gap: calc(0.2 * var(--unit)); }
+  button { padding-inline: calc(0.1 * var(--unit)); }
   .gauge { width: 88%; }
 }

@@ -43,11 +43,11 @@ input { width: 4.4rem; }
 .birthday p { margin: 0; line-height: 1.2; }
 .birthday small { grid-column: 1 / -1; line-height: 1.3; color: inherit; }
 
-@media (max-width: 760px) {
+@media (max-width: 47.5rem) {
   .scroll { grid-template-columns: minmax(0, 1fr); gap: 0.75rem; max-width: 28rem; padding: 0.75rem; --portrait-size: 1.5rem; }
   h1 { font-size: 1.7rem; }
 }
 
-@media (max-width: 370px) {
+@media (max-width: 24.25rem) {
   ol { grid: none; }
 }

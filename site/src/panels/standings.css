@@ -3,7 +3,7 @@
   inset: var(--margin) auto 42% var(--margin);
   display: flex;
   flex-direction: column;
-  gap: 1.6rem;
+  gap: calc(1.6 * var(--unit));
   pointer-events: none;
 }
 
@@ -15,8 +15,8 @@ p { display: grid; min-width: 5.25em; margin: 0; padding: 0.35em 0.55em; font-si
 .course {
   position: relative;
   flex: 1;
-  width: 0.5rem;
-  margin-left: calc(var(--margin) + 1rem);
+  width: calc(0.5 * var(--unit));
+  margin-left: calc(var(--margin) + var(--unit));
   border-radius: 1rem;
   background: rgb(255 255 255 / 0.45);
 }
@@ -25,12 +25,12 @@ p { display: grid; min-width: 5.25em; margin: 0; padding: 0.35em 0.55em; font-si
 .course::before {
   content: "";
   position: absolute;
-  inset: 100% -1.2rem -0.6rem;
+  inset: 100% calc(-1.2 * var(--unit)) calc(-0.6 * var(--unit));
   border: 2px solid var(--ink);
   border-radius: 1rem;
   background: var(--gold);
 }
 
 /* Each has its own side of the line, so that neither hides the other when they're level. */
-.marker { position: absolute; left: 50%; translate: 0 -70%; --portrait-size: 1.7rem; }
+.marker { position: absolute; left: 50%; translate: 0 -70%; --portrait-size: calc(1.7 * var(--unit)); }
 .marker.of-rat { left: auto; right: calc(50% + 1px); border: 2px solid var(--ink); border-radius: 50%; background: var(--gold); }

@@ -35,7 +35,7 @@ li { display: flex; align-items: center; gap: 0.7rem; margin: 0; line-height: 1.
 @media (max-width: 660px) and (orientation: portrait) {
   .welcome { bottom: var(--margin); grid-template-columns: 1fr; gap: 0.7rem; padding: 0.8rem 1rem; }
   p { font-size: 0.9rem; line-height: 1.3; }
-  .choices { grid-template-columns: repeat(3, 1fr); line-height: 1.15; }
+  .choices { grid-template-columns: repeat(auto-fit, minmax(max(4.5rem, 30%), 1fr)); line-height: 1.15; }
   .primary { grid-column: 1 / -1; }
 }
 
