@@ -39,29 +39,75 @@ async function seen(tab, selector) {
 
 const size_of = (tab, selector) => tab.run((selector) => find(selector).getBoundingClientRect().toJSON(), selector);
 
-async function expect_gauge(tab, gauge, percent) {
-  const shown = 100 * (await seen(tab, `${gauge} > span`)).width / (await size_of(tab, gauge)).width;
-  assert(Math.abs(shown - percent) < 3, `${gauge} is seen to be ${shown}% full, and not ${percent}%`);
+// A gauge is read by its bar against its whole length, so both have to show.
+async function unreadable_gauges(tab) {
+  const gauges = [
+    ...["left_ear", "right_ear", "horns", "tail", "peach"].map((trick) => `.for-${trick} .gauge`),
+    ...[1, 2, 3, 4].map((row) => `.opinions li:nth-child(${row}) .gauge`),
+  ];
+  const found = [];
+  for (const gauge of gauges) {
+    const percent = await tab.run((gauge) => parseFloat(find(`${gauge} > span`).style.width), gauge);
+    const { width } = await size_of(tab, gauge);
+    const [bar, whole] = [await seen(tab, `${gauge} > span`), await seen(tab, gauge)];
+    if (Math.abs(100 * bar.width / width - percent) > 3 || whole.width < 0.97 * width) found.push(gauge);
+  }
+
+  return found;
 }
 
-async function expect_whole(tab, selector) {
-  const [shown, size] = [await seen(tab, selector), await size_of(tab, selector)];
-  assert(shown.width > 0.9 * size.width && shown.height > 0.9 * size.height, `${selector} is hard to make out`);
+// Races until one of these is in the open part of the window, and marks it.
+async function bring_into_view(selector) {
+  find("#marked")?.removeAttribute("id");
+  for (let frames = 0; frames < 1200; frames++, await next_frame()) {
+    const it = [...document.querySelectorAll(selector)].find((it) => {
+      const { top, left, right, width } = it.getBoundingClientRect();
+      const is_beside_ox = (left > 100 && right < 380) || (left > 620 && right < 900);
+      return 200 < top && top < 350 && (is_beside_ox || width > innerWidth);
+    });
+    if (it) return void (it.id = "marked");
+  }
+
+  throw new Error(`no ${selector} came into view`);
+}
+
+// Plays a race, and names all that can't be made out in it.
+async function hard_to_see(tab, crossing) {
+  await tab.start_race(crossing);
+  await tab.press("ArrowLeft");
+  await tab.wait(500);
+  const bars = await tab.run(() => ["left_ear", "tail"].map((it) => find(`.for-${it} .gauge > span`).style.width));
+  assert.deepEqual(bars, ["75%", "100%"]);
+  const found = await unreadable_gauges(tab);
+  const look_at = async (name, selector) => {
+    const [shown, size] = [await seen(tab, selector), await size_of(tab, selector)];
+    if (shown.width < 0.8 * Math.min(size.width, 1000) || shown.height < 0.8 * size.height) found.push(name);
+  };
+
+  await tab.press("ArrowDown");
+  await look_at("the progress line", ".course");
+  await tab.run(bring_into_view, ".chevron");
+  await look_at("swift water", "#marked");
+  await tab.run(bring_into_view, ".crest:not(.second, .third)");
+  await look_at("a wave", "#marked");
+  await tab.wait_for(".landing");
+  await look_at("the ring", ".landing ellipse");
+  return found;
 }
 
 await with_tab(async (tab) => {
   await tab.resize(1000, 700);
+  const spoiled = [];
   for (const theme of ["light", "dark"]) {
     // The pictures have to keep still to be compared.
     const media = { "forced-colors": "active", "prefers-color-scheme": theme, "prefers-reduced-motion": "reduce" };
-    await tab.send("Emulation.setEmulatedMedia", { features: Object.entries(media).map(([name, value]) => ({ name, value })) });
-    await tab.start_race();
-    await tab.press("ArrowLeft");
-    await tab.wait(500);
-    await expect_gauge(tab, ".for-left_ear .gauge", 75);
-    await expect_gauge(tab, ".for-tail .gauge", 100);
-    await tab.press("ArrowDown");
-    await tab.wait_for(".landing");
-    await expect_whole(tab, ".landing ellipse");
+    const features = Object.entries(media).map(([name, value]) => ({ name, value }));
+    await tab.send("Emulation.setEmulatedMedia", { features });
+    for (const crossing of ["dawn", "dusk", "night"]) {
+      const found = await hard_to_see(tab, crossing);
+      if (found.length > 0) spoiled.push(`${theme}, at ${crossing}: ${found.join(", ")}`);
+    }
   }
+
+  assert.equal(spoiled.length, 0, `These can't be made out:\n${spoiled.join("\n")}`);
 });
