@@ -134,6 +134,11 @@ covers them, and a notice, such as that of a failed save, waits until you pause 
   also watched until he lands, and a chase is looked at as the ring reaches the sand. The first screen, the
   pause and the calendar keep the larger text, and are tested at 24 pixels for anything that's too wide.
 
+**The race can be read in a high-contrast theme.** With forced colours it keeps its own, on darker water, and
+its gauges get an outline. The first screen, the pause and the calendar follow the theme.
+- Only tested, from the pixels of an emulated light and dark theme, on each crossing: that all nine gauges,
+  the progress line, an arrow of swift water, a wave's crest and the ring on open water stand out by 3 to 1.
+
 **Each press of a button counts once, however many fingers are on the screen.** A finger presses a trick,
 Leap, Pause or Mute as it lands, and does nothing if that button is disabled then. It presses any other
 button as it lifts, so that the paper under it can still be scrolled. A finger can't scroll or zoom the

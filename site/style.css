@@ -149,6 +149,15 @@ kbd kbd { border: none; border-radius: 0.25rem; font-weight: 700; color: var(--p
   kbd.shortcut { display: none; }
 }
 
+/* A high-contrast theme takes away every background, and the river and the gauges are backgrounds.
+   So the race keeps its colors, on darker water, and only the pages of text follow the theme. */
+@media (forced-colors: active) {
+  .game { forced-color-adjust: none; background: color-mix(in srgb, var(--deep) 60%, black); }
+  .welcome, .results, dialog { forced-color-adjust: auto; }
+  .gauge { outline: 1px solid; }
+  .dashboard button, .corner button { outline-color: white; }
+}
+
 @media (prefers-reduced-motion: reduce) {
   svg * { animation: none !important; }
 }

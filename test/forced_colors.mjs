@@ -28,6 +28,8 @@ async function compare(...pictures) {
 
 // How much of an element stands out from what's behind it, in pixels.
 async function seen(tab, selector) {
+  // The ox's pupils, for one, may still be sliding, and would differ between the two pictures.
+  await tab.run(() => document.getAnimations().forEach((it) => it.finish()));
   const pictures = [];
   for (const visibility of ["hidden", ""]) {
     await tab.run((selector, visibility) => { find(selector).style.visibility = visibility; }, selector, visibility);
@@ -56,14 +58,16 @@ async function unreadable_gauges(tab) {
   return found;
 }
 
-// Races until one of these is in the open part of the window, and marks it.
+// Races until one of these is in the open, and marks it. A wave is too wide for anyone to cover.
 async function bring_into_view(selector) {
   find("#marked")?.removeAttribute("id");
   for (let frames = 0; frames < 1200; frames++, await next_frame()) {
     const it = [...document.querySelectorAll(selector)].find((it) => {
-      const { top, left, right, width } = it.getBoundingClientRect();
-      const is_beside_ox = (left > 100 && right < 380) || (left > 620 && right < 900);
-      return 200 < top && top < 350 && (is_beside_ox || width > innerWidth);
+      const { top, bottom, left, right, width } = it.getBoundingClientRect();
+      const is_covered = [...document.querySelectorAll(".rival, .hide, .course, .marker")]
+        .map((cover) => cover.getBoundingClientRect())
+        .some((cover) => cover.left < right && left < cover.right && cover.top < bottom && top < cover.bottom);
+      return 200 < top && top < 350 && (width > innerWidth || (0 < left && right < innerWidth && !is_covered));
     });
     if (it) return void (it.id = "marked");
   }

@@ -34,3 +34,7 @@ p { display: grid; min-width: 5.25em; margin: 0; padding: 0.35em 0.55em; font-si
 /* Each has its own side of the line, so that neither hides the other when they're level. */
 .marker { position: absolute; left: 50%; translate: 0 -70%; --portrait-size: calc(1.7 * var(--unit)); }
 .marker.of-rat { left: auto; right: calc(50% + 1px); border: 2px solid var(--ink); border-radius: 50%; background: var(--gold); }
+
+@media (forced-colors: active) {
+  .course { background: white; }
+}
