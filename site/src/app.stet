@@ -1,6 +1,5 @@
 // Rat on the Ox: a race across the zodiac river.
 import icons { Icon }
-import widgets/shortcuts
 import ./art/scene { Scene }
 import ./game
 import ./hints { hint_for }
@@ -14,11 +13,9 @@ import ./panels/standings { Standings }
 import ./panels/welcome { Welcome }
 import ./sound
 
-var listener = shortcuts.Listener()
-
 fn press(event: KeyEvent) {
   if game.phase != :racing { return }
-  order = @listener.press(event, keys.racing_commands()) else return
+  order = keys.order_for(event) else return
 
   // A key that's held down would wear its trick out at once.
   if event.repeat { return }

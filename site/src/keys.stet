@@ -1,5 +1,5 @@
 // What each trick is called, and what the keyboard does.
-import widgets/shortcuts { Command, Keys }
+import widgets/shortcuts { Command, Keys, Listener }
 import ./rules/tricks { Trick }
 
 // The first of the keys is the one on the button.
@@ -15,7 +15,14 @@ pub table control_for(trick: Trick) -> Control {
 
 pub type Order = send(Trick) | leap | pause
 
-pub fn racing_commands() -> List<Command<Order>> {
+// The browser doesn't act on a key that gives an order.
+pub fn order_for(event: KeyEvent) -> Order? {
+  // No order takes two keys in a row, so the listener has nothing to remember.
+  var listener = Listener()
+  listener.press(event, racing_commands())
+}
+
+fn racing_commands() -> List<Command<Order>> {
   var commands: List<Command<Order>> = [
     Command { id: Order.leap, label: "Leap", keys: "space" },
     Command { id: Order.pause, label: "Pause", keys: "escape" },
