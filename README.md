@@ -23,6 +23,9 @@ Press a key or a button, or touch that part of the ox, and the rat runs there to
 | Space | | The one leap, once the shore is near. A ring shows where it would land. |
 | Esc or P | | Pauses, as leaving the tab does. |
 
+A key that types one of A to Z goes by that letter. Any other counts as the letter in its place on a US
+keyboard, unless the layout makes it an arrow, Space or Esc. Shortcuts with Ctrl, Alt or ⌘ stay the browser's.
+
 A click outside the pause's dialog resumes the race, even if it's on Mute, and does nothing else.
 
 A trick is only one more urge, beside getting across, eating reeds and avoiding eddies. Reeds tempt
@@ -159,10 +162,16 @@ river, or anything else while the race runs, since the browser would then hide t
   most, and one who also picks, dangles and shelters wins at least 20. The first wins 30 or more at Dawn.
 
 The rest is only tested: the waves and their warning, the rivals, the standings, the gauges, his
-thought bubble, each trick's keys, button and touch, and the calendar's layout from 320 pixels wide.
+thought bubble, each trick's keys, button and touch, other keyboard layouts, and the calendar's layout
+from 320 pixels wide.
 No test listens to the sound, or takes the focus from a window that stays in sight. That a disabled
 button is solid, that peaches stand out at Night, and that his savouring can be made out on a small phone
 and at Night, was only seen in pictures.
+
+None of the rules for fingers, the beach, larger text, forced colours and keyboard layouts rests on pictures
+alone, but these parts of them do: that a face's width is enough to show a rival's face and medal, and, with
+forced colours, the ring over the shallows and the sand, a worn trick's red gauge, the focus ring and the pages
+of text. No real phone, theme, foreign keyboard or screen reader was tried.
 
 ## Where the brief was silent
 

@@ -19,7 +19,15 @@ pub type Order = send(Trick) | leap | pause
 pub fn order_for(event: KeyEvent) -> Order? {
   // No order takes two keys in a row, so the listener has nothing to remember.
   var listener = Listener()
-  listener.press(event, racing_commands())
+  commands = racing_commands()
+  listener.press(event, commands) else listener.press(try by_its_place(event), commands)
+}
+
+// The same press on a US keyboard, if it's in a letter's place there and didn't type one of A to Z.
+fn by_its_place(event: KeyEvent) -> KeyEvent? {
+  if event.key.size == 1 and event.key[0] is 'a'..='z' | 'A'..='Z' { return none }
+  letter = try event.code.strip_prefix("Key")
+  KeyEvent { ..event, key: letter.lower_ascii() }
 }
 
 fn racing_commands() -> List<Command<Order>> {
