@@ -170,7 +170,7 @@ and at Night, was only seen in pictures.
 
 None of the rules for fingers, the beach, larger text, forced colours and keyboard layouts rests on pictures
 alone, but these parts of them do: that a face's width is enough to show a rival's face and medal, and, with
-forced colours, the ring over the shallows and the sand, a worn trick's red gauge, the focus ring and the pages
+forced colours, the ring on the sand, a worn trick's red button, the focus ring and the pages
 of text. No real phone, theme, foreign keyboard or screen reader was tried.
 
 ## Where the brief was silent

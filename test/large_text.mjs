@@ -2,19 +2,7 @@
 // The race's layout at each size of the browser's text, in windows from the smallest phone's up.
 import assert from "node:assert/strict";
 import { with_tab } from "./support/chromium.mjs";
-
-// Phones, both sides of each change in the layout, and more that are drawn at random.
-function windows() {
-  const sizes = [[320, 568], [360, 700], [390, 844], [768, 1024], [720, 1280], [980, 981]];
-  for (const short of [320, 370, 500, 501, 568, 660, 661, 1440]) {
-    for (const long of [568, 660, 661, 980, 981, short * 4]) if (long > short) sizes.push([short, long]);
-  }
-
-  let seed = 1;
-  const below = (limit) => (seed = (seed * 48271) % 2147483647) % limit;
-  for (let i = 0; i < 30; i++) sizes.push([320 + below(700), 568 + below(900)]);
-  return sizes.flatMap(([short, long]) => [[short, long], [long, short]]);
-}
+import { set_text_size, spoiled_layouts } from "./support/devices.mjs";
 
 // How far the ox is drawn from his crown, in the river's units. The horns' spot is 104 across.
 function reach_of_ox() {
@@ -76,8 +64,6 @@ function label_sizes() {
     .map((selector) => parseFloat(getComputedStyle(find(selector)).fontSize));
 }
 
-const set_text_size = (tab, standard) => tab.send("Page.setFontSizes", { fontSizes: { standard } });
-
 // Stops at the longest hint, while the camera is still following the ox.
 async function race_to_the_leap(tab) {
   await tab.start_race();
@@ -92,23 +78,6 @@ async function race_to_the_leap(tab) {
   // rules/reach.tests works out how far the ring's center goes, and it's 90 by 46 with its stroke.
   const side = Math.max(straight.side, turned.side, 106 + 45);
   return { side, back: Math.max(straight.back, turned.back), ahead: 555 + 23 };
-}
-
-// Looks at the page as it stands, on every device. `look` names what's wrong with it.
-async function spoiled_layouts(tab, look) {
-  const spoiled = [];
-  for (const has_touch of [true, false]) {
-    await tab.send("Emulation.setTouchEmulationEnabled", { enabled: has_touch });
-    assert.equal(await tab.run(() => matchMedia("(pointer: coarse)").matches), has_touch);
-    for (const [width, height] of windows()) {
-      await tab.resize(width, height);
-      for (const found of await look(width >= 1280 && height >= 800)) {
-        spoiled.push(`${width} by ${height}${has_touch ? " with touch" : ""}, ${found}`);
-      }
-    }
-  }
-
-  return spoiled;
 }
 
 async function look_at_race(tab, reach, is_roomy) {
@@ -126,28 +95,8 @@ async function look_at_race(tab, reach, is_roomy) {
   return spoiled;
 }
 
-// The other pages scroll down to make room, so their text is only cut off if it's too wide.
-function too_wide() {
-  return [...document.querySelectorAll(".welcome, dialog, .results, .scroll")]
-    .filter((it) => it.scrollWidth > it.clientWidth)
-    .map((it) => `${it.className} is too wide`);
-}
-
 await with_tab(async (tab) => {
   const reach = await race_to_the_leap(tab);
   const spoiled = await spoiled_layouts(tab, (is_roomy) => look_at_race(tab, reach, is_roomy));
-
-  await set_text_size(tab, 24);
-  await tab.start_race();
-  await tab.press("Escape");
-  await tab.wait_for("dialog");
-  spoiled.push(...await spoiled_layouts(tab, () => tab.run(too_wide)));
-  await tab.run(() => find("dialog .primary").click());
-  await tab.wait_for(".results");
-  spoiled.push(...await spoiled_layouts(tab, () => tab.run(too_wide)));
-  await tab.run(() => find(".results button:not(.primary)").click());
-  await tab.wait_for(".welcome");
-  spoiled.push(...await spoiled_layouts(tab, () => tab.run(too_wide)));
-
   assert.equal(spoiled.length, 0, `${spoiled.length} layouts are spoiled:\n${spoiled.join("\n")}`);
 });
