@@ -1,5 +1,7 @@
 import test_tabs { BrowserTab, css, open_tab, wait }
-import ./reading { gauge, open_muted, position, rotation, start_race, wait_until }
+import ./reading {
+  gauge, open_muted, position, rotation, start_race, wait_for_the_leap, wait_until,
+}
 
 with test_tabs
 
@@ -112,6 +114,25 @@ test "nothing that's pressed before the start is carried into the race" {
   expect position(tab, ".rat") == position(tab, ".ox")
 }
 
+test "the first hint is to tickle his tail, and after three seconds it's to tug an ear" {
+  tab = start_race()
+  wait(2_900ms)
+  expect tab.texts(css(".hint p")) == ["Tickle his tail to make him dash."]
+  wait(200ms)
+  expect tab.texts(css(".hint p")) == ["Tug an ear to steer onto the golden arrows."]
+}
+
+test "his fourth want is named for the rat's trick, until its pull has faded" {
+  tab = start_race()
+  wants = css(".opinions .name")
+  expect tab.texts(wants) == ["Get across", "Eat reeds", "Avoid eddy", "Heed the rat"]
+  tab.click("Horns")
+  wait(2_900ms)
+  expect tab.texts(wants)[3] == "Go straight"
+  wait(300ms)
+  expect tab.texts(wants)[3] == "Heed the rat"
+}
+
 test "the leap can't be wasted in the middle of the river" {
   tab = start_race()
   tab.press("space")
@@ -165,6 +186,17 @@ test "a wave sweeps off a rat who ignores the warning, and spares one who heeds 
   wait(1s)
   expect tab.is_visible("Swept off! Hang on to his tail…") == not heeds
   expect tab.count(css(".rat.is-clinging")) == if heeds { 0 } else { 1 }
+}
+
+test "the first screen has the sound's button, the race has Pause too, and the calendar has neither" {
+  set_time_limit(120s)
+  tab = open_muted()
+  expect tab.is_visible("Unmute") and not tab.is_visible("Pause")
+  tab.click("Start the race")
+  expect tab.is_visible("Unmute") and tab.is_visible("Pause")
+  wait_for_the_leap(tab)
+  wait_until(() => tab.is_visible("Race again"))
+  expect not tab.is_visible("Unmute") and not tab.is_visible("Mute") and not tab.is_visible("Pause")
 }
 
 test "the sound stays off after a reload" {

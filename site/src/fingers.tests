@@ -67,6 +67,18 @@ test "a thumb that waits on Leap does nothing, and one that taps it while Horns 
   expect tab.count(css(".rat.is-flying")) == 1
 }
 
+test "a finger pauses the race as it lands on Pause, and doesn't resume it as it lifts" {
+  set_time_limit(120s)
+  tab = race_on_a_phone()
+  wait(1s)
+  put_finger_on(tab, "Pause", 1)
+  expect tab.is_visible("Swim on") and tab.texts(css(".clock")) == ["1.00 s"]
+  wait(1s)
+  tab.finger_up()
+  wait(400ms)
+  expect tab.is_visible("Swim on") and tab.texts(css(".clock")) == ["1.00 s"]
+}
+
 test "Pause holds the race with a thumb on the water, and after both have lifted" {
   set_time_limit(120s)
   tab = race_on_a_phone()

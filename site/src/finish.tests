@@ -1,5 +1,5 @@
 import test_tabs { BrowserTab, css, wait }
-import ./reading { near_the_shore, open_muted, percent, position, start_race, wait_until }
+import ./reading { gauge, near_the_shore, open_muted, percent, position, start_race, wait_until }
 import ./rules/zodiac { Animal }
 import ./words { ordinal }
 
@@ -44,6 +44,20 @@ test "a leap when the page says so lands on the sand, ahead of the ox" {
   expect tab.texts(css(".clock"))[0] == his_time
 }
 
+test "Leap can be pressed once the leap opens, but it and the ring turn gold only at \"Leap now!\"" {
+  set_time_limit(120s)
+  tab = near_the_shore()
+  gold = css(".leap.ready, .landing.dry")
+  var looks = 0
+  while not tab.is_visible("Leap now!") {
+    expect tab.is_enabled("Leap") and tab.count(css(".landing")) == 1 and tab.count(gold) == 0
+    wait(100ms)
+    looks += 1
+  }
+
+  expect looks > 10 and tab.is_enabled("Leap") and tab.count(gold) == 2
+}
+
 test "a leap that's too soon ends in the water" {
   set_time_limit(120s)
   tab = near_the_shore()
@@ -51,6 +65,43 @@ test "a leap that's too soon ends in the water" {
   wait(1s)
   expect tab.is_visible("Too soon! You'll have to paddle.")
   expect position(tab, ".rat.is-paddling").y < position(tab, ".far-bank").y
+}
+
+fn listed_seconds(tab: BrowserTab, row: Str) -> F64 {
+  time = tab.texts(css(".results {row} .time"))[0]
+  time.cut(' ').0.to_float() else panic("that's no time")
+}
+
+test "the stragglers keep their pace for 1.5 s after the rat lands, and then go eight times as fast" {
+  set_time_limit(240s)
+  tab = start_race()
+  while tab.is_disabled("Leap") {
+    if gauge(tab, ".for-tail") == 100 { tab.press("up") }
+    wait(200ms)
+  }
+
+  tab.press("down")
+  wait_until(() => tab.is_visible("Leap now!"))
+  tab.press("space")
+  while tab.count(css(".dashboard")) == 1 { wait(50ms) }
+
+  // There are twenty frames in a second, and these are counted from the one in which he landed.
+  var leader = List<F64>(), frames_with_all_ashore = 0
+  while not tab.is_visible("Race again") {
+    leader.push(percent(tab, ".marker:not(.of-rat)"))
+    if tab.count(css(".rival .medal")) == 10 { frames_with_all_ashore += 1 }
+    wait(50ms)
+  }
+
+  // How far the leading rival gets in eight frames. The progress line rounds each end to 0.1%.
+  usual = (leader[16] - leader[0]) / 2.0
+  expect usual > 0.5 and (leader[30] - leader[22] - usual).abs() <= 0.15
+  expect (leader[32] - leader[31] - usual).abs() <= 0.15
+  expect frames_with_all_ashore == 20
+
+  lead = listed_seconds(tab, "li:last-child") - listed_seconds(tab, ".yours")
+  expect lead > 20.0
+  expect (F64(leader.size) / 20.0 - (1.5 + (lead - 1.5) / 8.0 + 1.0)).abs() <= 0.2
 }
 
 fn expect_wheel_to_show(tab: BrowserTab, names: [Text]) {

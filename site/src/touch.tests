@@ -30,6 +30,16 @@ test "a touch on a horn is no tug at the ear below it" {
   expect tricks_done_for_touch(start_race(), 88.0, -14.0) == [Trick.horns]
 }
 
+test "only the mouse's left button tugs an ear" {
+  tab = start_race()
+  tab.right_click(css(".spot.at-left_ear"))
+  wait(1s)
+  expect gauge(tab, ".for-left_ear") == 100
+  tab.click(css(".spot.at-left_ear"))
+  wait(1s)
+  expect gauge(tab, ".for-left_ear") == 75
+}
+
 // Points of each part as it's drawn, from its tip to its root. A gauge shows only four uses.
 const ear = [(118.0, 24.0), (100.0, 14.0), (66.0, 28.0)]
 const horn = [(105.0, -68.0), (108.0, -22.0), (64.0, 6.0)]

@@ -28,6 +28,13 @@ test "the dog doesn't hide the tiger on the Dusk river of seed 1, whose result i
   expect not does_one_hide_another(race.rivals)
 }
 
+test "on that river, each rival ends up in its own place along the beach" {
+  row = play(Race(:dusk, 1), :skilled).rivals.sorted_by(it => it.at.x)
+  stands = row.map(it => "{it.animal.name} {it.at.x.to_fixed(0)}")
+  expect stands[..5].join(", ") == "goat -792, monkey -677, dragon -562, tiger -447, dog -332"
+  expect stands[5..].join(", ") == "rabbit 230, pig 345, horse 460, snake 575, rooster 690"
+}
+
 // Plays a whole race, and looks at the rivals after every tick.
 fn expect_a_tidy_beach(take race: Race, press: fn(edit Race)) {
   while not race.is_over() {
