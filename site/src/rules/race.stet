@@ -1,7 +1,7 @@
 // One whole race, from the start to the last animal ashore.
 import random
 import ./calendar { Arrivals }
-import ./mind { Side }
+import ./mind { Mind, Side }
 import ./ox { Ox }
 import ./peaches { Peaches }
 import ./rat { Leap, Rat }
@@ -11,6 +11,9 @@ import ./river { Crossing, River, peach_spots, shore_y }
 import ./tricks { Trick }
 import ./units { tick_ms }
 import ./zodiac { Animal }
+
+// What's proved of a race, with a file for each rule.
+part claims/calendar, claims/eyes, claims/leap, claims/peaches, claims/tricks
 
 // The leap is held back until the shore is this near, so that a stray press can't waste it.
 const leap_opens_at = 700.0
@@ -72,20 +75,6 @@ pub fn Race.has_footing(self) -> Bool { @rat is :riding(on_back) and not on_back
 
 fn Race.stands_on_an_ear(self) -> Bool { @rat is :riding(on_back) and on_back.stands_on_an_ear() }
 
-spec fn Race.is_on_the_horns(self) -> Bool {
-  @rat is :riding(on_back) and on_back.is_on_the_horns()
-}
-
-// He's there with no trick to do, though he may be about to leave.
-spec fn Race.waits_on_the_horns(self) -> Bool {
-  @is_on_the_horns() and @errand() is not some(:horns | :peach)
-}
-
-// The trick that the rat is on his way to do.
-spec fn Race.errand(self) -> Trick? {
-  if @rat is :riding(on_back) { on_back.errand } else { none }
-}
-
 // He needs a peach to dangle one, and has no paw free for another trick on the horns meanwhile.
 fn Race.can_try(self, trick: Trick) -> Bool {
   if trick is :horns | :peach and @peaches.is_one_dangling() { return false }
@@ -140,123 +129,46 @@ pub fn Race.is_wave_near(self) -> Bool {
 
 // Lets one tick pass, and returns what happened in it.
 pub fn Race.tick(edit self) -> List<Event> {
-  // An animal is written down in the very tick when it reaches the shore, after all who came
-  // before. There's one line for all twelve, whether they swim, fly or leap over it.
-  claim every animal: Animal {
-    @arrivals.has(animal) == ((old self).arrivals.has(animal) or @distance(animal) >= shore_y)
-  }
-
-  claim @clock_ms == old @clock_ms + 5 and @arrivals.continues(old @arrivals, @clock_ms)
-
-  // Until he lands, the ox looks at his strongest urge, and turns only as his eyes have shown.
-  claim if not old @ox.is_ashore() { @ox.mind.eyes_the_strongest(old @ox.pulls(@river)) }
-  claim if not old @ox.is_ashore() { @ox.mind.follows_his_eyes(old @ox.mind) }
-  claim if old @ox.is_ashore() { identical(@ox, old @ox) }
-
-  // No turn takes the player by surprise, or goes away from the side that he's looking to.
-  spec was = old @ox.mind
-  claim if @ox.mind.heading != was.heading {
-    away_from: Side = if @ox.mind.heading > was.heading { :left } else { :right }
-    @ox.mind.gaze == was.gaze and @ox.mind.gazed_ms >= 350 and was.gaze.side != away_from
-  }
-
-  // A trick is done just once for each order, and wears down. In any other tick, they all rest.
-  claim @errand() is none or @errand() == old @errand() or @ox.is_ashore()
-  claim old @ox.is_ashore()
-    or @ox.has_rested(old @ox)
-    or (old @ox.is_offered_peach() and @ox.has_been_fed(old @ox))
-    or any trick: Trick { is_done(trick, result) }
-  claim every trick: Trick {
-    if is_done(trick, result) {
-      old @errand() == trick
-        and @errand() is none
-        and @ox.has_felt(trick, old @ox)
-        and result.has(:heeded(trick)) == ((old @ox.tricks).next_power(trick) > 30)
-    }
-  }
-
-  // He picks all that he has room for within 100, if he stands on an ear, and nothing otherwise.
-  claim every i, peach in @peaches.list {
-    is_in_reach = @stands_on_an_ear() and peach.at.distance_to(@rat.position(@ox)) <= 100.0
-    if old @peaches.list[i].place == :afloat {
-      if peach.place == :afloat { not is_in_reach or @peaches.carried() == 2 } else { is_in_reach }
-    }
-  }
-
-  // A peach leaves his paws only for a wave that sweeps him, which leaves him none, or for the ox.
-  claim if result.has(:swept) { @peaches.carried() == 0 and not @has_footing() }
-  claim every i, peach in @peaches.list {
-    if old @peaches.list[i].place == :carried and peach.place != :carried {
-      result.has(if peach.place == :dangling { :heeded(:peach) } else { :swept })
-    }
-  }
-
-  // A dangle goes on just until its 3 s are up, the rat leaves the horns or the ox lands.
-  claim if old @peaches.is_one_dangling() {
-    goes_on = @is_on_the_horns() and old @ox.nudged_ms() + 5 < 3_000 and not @ox.is_ashore()
-    @peaches.is_one_dangling() == goes_on
-      and if goes_on { @ox.has_rested(old @ox) } else { @ox.has_been_fed(old @ox) }
-  }
-
-  // A peach that he's fed keeps the time of that tick.
-  claim every i, peach in @peaches.list {
-    if old @peaches.list[i].place == :dangling and peach.place is :fed(at_ms) { at_ms == @clock_ms }
-  }
-
-  // The leap is the player's to take, until the ox has landed.
-  claim if old @rat is :riding(_) and not @ox.is_ashore() { @rat is :riding(_) }
+  claim tick_keeps_the_calendar(old self, self)
+  claim ox_follows_his_eyes(old self, self)
+  claim tick_wears_and_rests_tricks(old self, self, result)
+  claim tick_moves_peaches_on(old self, self, result)
+  claim leaves_the_leap_to_the_player(old self, self)
 
   var events = List<Event>()
   @clock_ms += tick_ms
   @roll_waves()
-  if not @ox.is_ashore() {
-    @ox.swim(edit @river)
-    if is_time_to_feed(@ox, @rat) {
-      @ox.eat_peach()
-      @peaches.feed(@clock_ms)
-      events.push(:fed)
-    }
-  }
+  if @move_ox() is some(event) { events.push(event) }
+  @move_rivals()
+  if @move_rat() is some(event) { events.push(event) }
+  if @stands_on_an_ear() and @peaches.pick(@rat.position(@ox)) { events.push(:picked) }
+  events + @record_arrivals()
+}
+
+fn Race.move_ox(edit self) -> Event? {
+  claim ox_follows_his_eyes(old self, self)
+  claim ox_rests_or_is_fed(old self, self, result)
+  claim ox_is_fed_when_due(old self, self, result)
+
+  if @ox.is_ashore() { return none }
+  @ox.swim(edit @river)
+  if not is_time_to_feed(@ox, @rat) { return none }
+  @ox.eat_peach()
+  @peaches.feed(@clock_ms)
+  :fed
+}
+
+fn Race.move_rivals(edit self) {
+  claim identical(self, Race { ..old self, rivals: @rivals })
 
   for edit rival in @rivals { rival.swim(@clock_ms, @ox.at) }
   spread_out(edit @rivals, @ox.at.x)
-
-  // These steps show that no trick is done in a tick when he's fed, so each finds him only rested.
-  spec rested = @ox
-  prove if not old @ox.is_ashore() {
-    rested.has_rested(old @ox) or (old @ox.is_offered_peach() and rested.has_been_fed(old @ox))
-  }
-
-  prove identical(@rat, old @rat)
-  prove every event in events { event == :fed }
-  if @move_rat() is some(event) { events.push(event) }
-  prove if old @ox.is_offered_peach() { identical(@ox, rested) }
-  prove every trick: Trick {
-    if is_done(trick, events) { rested.has_rested(old @ox) }
-  }
-
-  prove every trick: Trick {
-    if is_done(trick, events) { @ox.has_felt(trick, old @ox) }
-  }
-
-  prove every trick: Trick {
-    if is_done(trick, events) {
-      events.has(:heeded(trick)) == ((old @ox.tricks).next_power(trick) > 30)
-    }
-  }
-
-  if @stands_on_an_ear() and @peaches.pick(@rat.position(@ox)) { events.push(:picked) }
-  events + @record_arrivals()
 }
 
 // While a peach dangles, any errand takes the rat off the horns in this same tick.
 fn is_time_to_feed(ox: Ox, rat: Rat) -> Bool {
   stays_on_horns = rat is :riding(on_back) and on_back.errand is none
   ox.is_offered_peach() and (ox.is_owed_peach() or not stays_on_horns)
-}
-
-spec fn is_done(trick: Trick, events: [Event]) -> Bool {
-  events.has(:heeded(trick)) or events.has(:ignored(trick))
 }
 
 fn Race.record_arrivals(edit self) -> List<Event> {
@@ -295,29 +207,10 @@ fn Race.roll_waves(edit self) {
 
 fn Race.move_rat(edit self) -> Event? {
   proved require not is_time_to_feed(@ox, @rat)
-  claim @ox.mind == old @ox.mind and identical(@ox.at, old @ox.at)
-  claim @errand() is none or @errand() == old @errand() or @ox.is_ashore()
-  claim if old @rat is :riding(_) and not @ox.is_ashore() { @rat is :riding(_) }
-  claim result is none | some(:heeded(_) | :ignored(_) | :swept | :splashed)
-  claim result is some(:heeded(_) | :ignored(_)) or identical(@ox, old @ox)
-  claim every trick: Trick {
-    if result == :heeded(trick) or result == :ignored(trick) {
-      old @errand() == trick and @errand() is none and not old @ox.is_ashore()
-    }
-  }
-
-  claim if old @waits_on_the_horns() {
-    result is not some(:heeded(_) | :ignored(_) | :swept)
-      and (@ox.is_ashore() or @is_on_the_horns() == (old @errand() is none))
-  }
-
-  claim result == :swept or result == :heeded(:peach) or identical(@peaches, old @peaches)
-  claim if result == :swept { @peaches.carried() == 0 and not @has_footing() }
-  claim every i, peach in @peaches.list {
-    was = old @peaches.list[i].place
-    peach.place == was
-      or (was == :carried and (peach.place == :dangling) == (result == :heeded(:peach)))
-  }
+  claim rat_does_only_his_errand(old self, self, result)
+  claim ox_feels_what_is_done(old self, self, result)
+  claim rat_parts_with_peaches(old self, self, result)
+  claim leaves_the_leap_to_the_player(old self, self)
 
   if @rat is :riding(_) { return @ride() }
   was_leaping = @rat is :leaping(_)
