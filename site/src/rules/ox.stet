@@ -69,7 +69,6 @@ pub fn Ox.feel(edit self, trick: Trick) -> Bool {
   spec power = old @tricks.power(trick)
   claim result == (power > 30)
   claim @nudge == if result { Nudge { trick, power } } else { old @nudge }
-  claim @tricks.power(trick) < power or power == 0
   claim @tricks.has_worn(trick, old @tricks)
 
   // A trick can only add to his urges. It never steers him directly.

@@ -28,11 +28,6 @@ pub fn Records.best(self, crossing: Crossing) -> Finish? { @bests.get(crossing.n
 
 // A better place always wins, and the time decides between equal places.
 pub fn Records.enter(edit self, crossing: Crossing, finish: Finish) {
-  claim @best(crossing) is some(best) and best.place <= finish.place
-  claim if old @best(crossing) is some(before) {
-    @best(crossing) is some(best) and best.place <= before.place
-  }
-
   spec was = old @best(crossing)
   claim @best(crossing)
     == if was is some(before) and not finish.beats(before) { before } else { finish }
