@@ -1,7 +1,7 @@
 import random
 import ./rules/players { press_at_random }
 import ./rules/point { Point }
-import ./rules/race { among, tick_for, tick_until_ox_at, with_ox }
+import ./rules/race { among, swap_river, tick_for, tick_until_ox_at }
 import ./rules/river { Crossing, River, Wave }
 
 test "the lunch hint shows while he's stopped at the reeds, and goes when he's tickled" {
@@ -79,7 +79,7 @@ test "a wave's warning lasts until it has passed, even if a chase has opened the
   _ = tick_until_ox_at(edit race, 6_450.0)
   race.send_rat(:peach)
   _ = tick_until_ox_at(edit race, 6_700.0)
-  race = with_ox(race, race.ox, River { waves: [Wave { id: 0, y: 7_695.0 }] })
+  swap_river(edit race, River { waves: [Wave { id: 0, y: 7_695.0 }] })
   _ = tick_until_ox_at(edit race, 7_350.0)
   race.send_rat(:tail)
   var last_hint: Hint? = none

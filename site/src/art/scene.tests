@@ -1,5 +1,4 @@
-import ../rules/dangling { at_lunch, press }
-import ../rules/race { tick_for, wear_down }
+import ../rules/race { at_lunch, press, tick_for, wear_down }
 
 test "a peach that he's fed at the reeds shows for its second, and then the reeds do again" {
   var race = at_lunch(65)

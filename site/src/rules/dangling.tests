@@ -1,33 +1,20 @@
 import ./mind { Pull, Wish }
-import ./ox { appetite, hungry_for }
-import ./peaches { Place, Tally, with_two }
-import ./point { Point }
-import ./race { Event, Race, among, tick_for, tick_until_ox_at, wear_down, with_ox }
-import ./river { Feature, River, Wave, shore_y }
+import ./ox { appetite }
+import ./peaches { Place, Tally }
+import ./race {
+  Event, Race, at_lunch, on_open_water, press, ready_with_two, tick_for, tick_until_ox_at, with_two,
+}
+import ./river { River, Wave, shore_y }
 import ./tricks { Trick }
 
 const chase = Wish { urge: :chase }
-
-// He has two peaches, and has been on the horns until the ox has forgotten that.
-pub fn ready_with_two(river: River) -> Race {
-  var race = with_two(river)
-  race.send_rat(:horns)
-  _ = tick_for(edit race, 6_000)
-  race
-}
-
-// Returns what happens in the next tick.
-pub fn press(edit race: Race, trick: Trick) -> List<Event> {
-  race.send_rat(trick)
-  race.tick()
-}
 
 fn places(race: Race) -> List<Place> { race.peaches.list[..2].map(peach => peach.place) }
 
 fn rats_pull(race: Race) -> Pull { race.ox.pulls(race.river)[3] }
 
 test "with empty paws, ordering a peach does nothing, and doesn't interrupt a run" {
-  var race = among(River {}, [])
+  var race = on_open_water()
   race.send_rat(:tail)
   _ = tick_for(edit race, 200)
   race.send_rat(:peach)
@@ -68,19 +55,6 @@ test "he runs to the horns to dangle a peach, which replaces the last trick" {
   expect tick_for(edit race, 520).is_empty() and rats_pull(race).wish.urge == :dash
   expect race.tick() == [Event.heeded(:peach)] and rats_pull(race).wish == chase
   expect race.rat.position(race.ox) == race.ox.at
-}
-
-// The ox has just begun on reeds that pull at 80, and the peach's gauge is at `power`.
-pub fn at_lunch(power: Int) -> Race {
-  reeds = Feature { id: 0, kind: :reeds, at: Point { y: 100.0 } }
-  var race = with_two(River {})
-  race.send_rat(:horns)
-  _ = tick_for(edit race, 200)
-  race = with_ox(race, hungry_for(9_700), River { features: [reeds] })
-  while not race.ox.is_eating(race.river) { _ = race.tick() }
-  wear_down(edit race, :peach, power)
-  expect race.ox.pulls(race.river)[1].strength == 80
-  race
 }
 
 test "a peach at 100 draws him off reeds that pull at 80" {

@@ -1,20 +1,8 @@
-import ./river { Feature, Kind }
-
-fn river_with(kind: Kind, x: F64, y: F64) -> River {
-  River { features: [Feature { id: 0, kind, at: Point { x, y } }] }
-}
+import ./river { Kind }
 
 fn swim_for(edit ox: Ox, edit river: River, ms: Int) {
   for _ in 0..ms / tick_ms { ox.swim(edit river) }
 }
-
-// Leaves a fresh trick with this much power, and the ox otherwise as he was.
-pub fn wear_down(edit ox: Ox, trick: Trick, power: Int) {
-  while ox.tricks.power(trick) > power { _ = ox.tricks.perform(trick) }
-  while ox.tricks.power(trick) < power { ox.tricks.rest() }
-}
-
-pub fn hungry_for(ms: Int) -> Ox { Ox { hungry_ms: ms } }
 
 // Where he is four seconds after these tricks.
 fn position_after(take river: River, tricks: [Trick]) -> Point {
@@ -76,12 +64,6 @@ test "left alone, he turns aside for reeds, eats them and swims on" {
   swim_for(edit ox, edit river, 12_000)
   expect river.features.is_empty()
   expect ox.mind.following.urge == :shore and 1_250.0 < ox.at.y < 1_400.0
-}
-
-// How hard a clump would pull if it were right under his nose.
-pub fn appetite(ox: Ox) -> Int {
-  pulls = ox.pulls(river_with(:reeds, ox.mouth().x, ox.mouth().y))
-  pulls.filter(pull => pull.wish.urge == :reeds)[0].strength
 }
 
 test "only a finished meal ends his hunger, which then grows again" {

@@ -1,4 +1,4 @@
-import ./race { Event, Race, among, leap_early, tick_for, tick_until_ox_at, wear_down }
+import ./race { Event, Race, among, leap_early, tick_for, tick_until_ox_at, wear_down, with_two }
 import ./river { River, Wave }
 import ./tricks { Trick }
 
@@ -48,13 +48,6 @@ test "he can't pick once he has set off from the ear, or has leapt from it" {
   var race = on_left_ear([Point { x: left_ear_x, y: 22.0 }])
   if each(true, false) { race.send_rat(:horns) } else { leap_early(edit race) }
   expect not tick_for(edit race, 1_000).has(:picked)
-}
-
-// He has just picked two from the left ear, in the first tick of the race.
-pub fn with_two(river: River) -> Race {
-  var race = among(river, List.filled(2, Point { x: left_ear_x }), standing_on: :left_ear)
-  expect race.tick() == [Event.picked] and race.peaches.carried() == 2
-  race
 }
 
 const one_wave = River { waves: [Wave { id: 0, y: 500.0 }] }

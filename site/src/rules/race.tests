@@ -1,43 +1,10 @@
 import ./calendar { Calendar }
 import ./mind { Side }
 import ./players { Player, play, press_at_random }
-import ./peaches { peach_count }
 import ./point { Point }
 import ./river { Wave }
 
 fn calendar_of(race: Race) -> Calendar { race.arrivals.calendar() else panic("it isn't over") }
-
-fn on_open_water() -> Race { among(River {}, []) }
-
-// A race whose first peaches are at these spots, and whose others are out of all reach. The rat has
-// taken his place without the ox feeling it.
-pub fn among(river: River, spots: [Point], standing_on: Trick = :horns) -> Race {
-  var rider = Rider()
-  rider.send(standing_on)
-  while rider.scamper() is none {}
-  peaches = Peaches(List.filled_by(peach_count, i => spots.get(i) else Point { x: 5_000.0 }))
-  Race { ..Race(:dawn, 1), river, peaches, rat: :riding(rider) }
-}
-
-pub fn wear_down(edit race: Race, trick: Trick, power: Int) {
-  ox.wear_down(edit race.ox, trick, power)
-}
-
-pub fn with_ox(take race: Race, ox: Ox, river: River) -> Race { Race { ..race, ox, river } }
-
-// The rivals get this much of a start.
-pub fn dawdle(edit race: Race, ms: Int) { race.clock_ms += ms }
-
-// He leaps, however far off the shore is.
-pub fn leap_early(edit race: Race) {
-  race.rat = :leaping(Leap(race.rat.position(race.ox), race.ox.speed))
-}
-
-pub fn tick_until_ox_at(edit race: Race, y: F64) -> List<Event> {
-  var events = List<Event>()
-  while race.ox.at.y < y { events.append(race.tick()) }
-  events
-}
 
 test "the calendar agrees with a judge who watches the shoreline, whatever the player does" {
   set_time_limit(120s)
@@ -126,12 +93,6 @@ test "he sets off to a side only after looking there, and never backs up or cros
   }
 
   expect turns > 10
-}
-
-pub fn tick_for(edit race: Race, ms: Int) -> List<Event> {
-  var events = List<Event>()
-  for _ in 0..ms / tick_ms { events.append(race.tick()) }
-  events
 }
 
 test "he ignores a trick that's ordered every second, until it has been rested" {

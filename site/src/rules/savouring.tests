@@ -1,8 +1,9 @@
 import random
-import ./dangling { at_lunch, press, ready_with_two }
-import ./peaches { Tally, with_two }
+import ./peaches { Tally }
 import ./players { next_move, press_at_random }
-import ./race { Event, dawdle, tick_for, tick_until_ox_at }
+import ./race {
+  Event, at_lunch, dawdle, press, ready_with_two, tick_for, tick_until_ox_at, with_two,
+}
 import ./river { Crossing, River, Wave, shore_y }
 import ./tricks { Trick }
 
