@@ -1,6 +1,5 @@
-import random
 import ./peaches { Tally }
-import ./players { Player, play, press_as, press_at_random }
+import ./players { Player, Style, play }
 import ./race { Race }
 import ./rivals { Rival }
 import ./river { Crossing, shore_y }
@@ -36,12 +35,10 @@ test "on that river, each rival ends up in its own place along the beach" {
 }
 
 // Plays a whole race, and looks at the rivals after every tick.
-fn expect_a_tidy_beach(take race: Race, press: fn(edit Race)) {
+fn expect_a_tidy_beach(take race: Race, take player: Player) {
   while not race.is_over() {
-    expect race.clock_ms < 150_000
     before = race.rivals.map(it => it.at.x)
-    press(edit race)
-    _ = race.tick()
+    _ = player.play_tick(edit race)
     expect not does_one_hide_another(race.rivals)
     for i, rival in race.rivals {
       // That's a tenth of a body in a tick.
@@ -55,14 +52,11 @@ fn expect_a_tidy_beach(take race: Race, press: fn(edit Race)) {
 
 test "on 100 rivers of each crossing, no rival on the beach hides another, jumps or blocks the ox" {
   set_time_limit(600s)
-  (crossing, player) = (each(Crossing.all), each(Player.idle, Player.skilled))
-  for seed in 0..100 {
-    expect_a_tidy_beach(Race(crossing, seed), (edit race) => press_as(edit race, player))
-  }
+  (crossing, style) = (each(Crossing.all), each(Style.idle, Style.skilled))
+  for seed in 0..100 { expect_a_tidy_beach(Race(crossing, seed), Player(style)) }
 }
 
 test "nor does one when the ox is steered at random" (crossing: Crossing, seed: u32) {
   set_time_limit(240s)
-  var rng = random.new(seed)
-  expect_a_tidy_beach(Race(crossing, seed), (edit race) => press_at_random(edit race, edit rng))
+  expect_a_tidy_beach(Race(crossing, seed), Player(:blind, seed: seed))
 }

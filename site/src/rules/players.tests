@@ -1,45 +1,55 @@
 // Stand-ins for people, which play whole races in the tests.
 import random
-import ./race { Race }
+import ./race { Event, Race }
 import ./rider { Rider }
 import ./tricks { Trick }
 
-pub type Player = idle | mashing | tickling | skilled
+// A mashing player tickles the tail at every move, and a tickling one whenever it's fresh. A blind
+// one presses about two keys a second at random, and a fidgety one adds those to skilled tricks.
+pub type Style = idle | mashing | tickling | skilled | blind | fidgety
+
+pub type Player { style: Style, rng: random.Rng }
+
+// The seed is for the presses that he makes at random.
+pub fn Player.new(style: Style, seed: Int = 0) -> Player { Player { style, rng: random.new(seed) } }
 
 // Plays until everyone is ashore.
-pub fn play(take race: Race, player: Player) -> Race {
-  while race.arrivals.calendar() is none {
-    expect race.clock_ms < 120_000
-    press_as(edit race, player)
-    _ = race.tick()
-  }
-
+pub fn play(take race: Race, style: Style) -> Race {
+  var player = Player(style)
+  while race.arrivals.calendar() is none { _ = player.play_tick(edit race) }
   race
 }
 
-// Call this before each tick. A player makes five moves a second at most.
-pub fn press_as(edit race: Race, player: Player) {
-  if race.clock_ms % 200 != 0 or player == :idle { return }
-  if race.possible_leap() is some(leap) and leap.reaches_shore() { _ = race.leap() }
-  if next_move(race, player) is some(trick) { race.send_rat(trick) }
+// Makes any presses that are due, lets one tick pass, and returns what happened in it. The test
+// fails if the race has gone on too long.
+pub fn Player.play_tick(edit self, edit race: Race) -> List<Event> {
+  is_random = @style is :blind | :fidgety
+  expect race.clock_ms < if is_random { 150_000 } else { 120_000 }
+
+  // He makes five moves a second at most.
+  if race.clock_ms % 200 == 0 and @style is not :idle | :blind {
+    if not is_random and race.possible_leap()?.reaches_shore() == true { _ = race.leap() }
+    if @next_move(race) is some(trick) { race.send_rat(trick) }
+  }
+
+  if is_random {
+    if @rng.chance(0.01) { race.send_rat(Trick.all[@rng.below(Trick.all.size)]) }
+    if @rng.chance(0.001) { _ = race.leap() }
+  }
+
+  race.tick()
 }
 
-// Call this before each tick, for a player who presses about two keys a second without looking.
-pub fn press_at_random(edit race: Race, edit rng: random.Rng) {
-  if rng.chance(0.01) { race.send_rat(Trick.all[rng.below(Trick.all.size)]) }
-  if rng.chance(0.001) { _ = race.leap() }
-}
-
-pub fn next_move(race: Race, player: Player) -> Trick? {
+fn Player.next_move(self, race: Race) -> Trick? {
   :riding(rider) = race.rat else return none
-  if player == :mashing { return :tail }
+  if @style == :mashing { return :tail }
 
   // A leap from the tail is too short to beat the ox.
   if race.possible_leap() is not none {
     return if rider.path == :horns { none } else { :horns }
   }
 
-  if player == :skilled { return skilled_move(race, rider) }
+  if @style is :skilled | :fidgety { return skilled_move(race, rider) }
   if race.ox.tricks.power(:tail) == 100 { :tail } else { none }
 }
 

@@ -1,6 +1,6 @@
 import ./calendar { Calendar }
 import ./mind { Side }
-import ./players { Player, play, press_at_random }
+import ./players { Player, Style, play }
 import ./point { Point }
 import ./river { Wave }
 
@@ -9,11 +9,11 @@ fn calendar_of(race: Race) -> Calendar { race.arrivals.calendar() else panic("it
 test "the calendar agrees with a judge who watches the shoreline, whatever the player does" {
   set_time_limit(120s)
   seed = each(0..4)
-  var race = Race(each(Crossing.all), seed), rng = random.new(seed), seen = List<(Animal, Int)>()
+  var race = Race(each(Crossing.all), seed), player = Player(:blind, seed: seed)
+  var seen = List<(Animal, Int)>()
   while seen.size < 12 {
-    expect race.clock_ms < 150_000 and race.arrivals.calendar() is none
-    press_at_random(edit race, edit rng)
-    _ = race.tick()
+    expect race.arrivals.calendar() is none
+    _ = player.play_tick(edit race)
 
     var touching = race.rivals.filter(rival => rival.at.y >= 8_200.0).map(rival => rival.animal)
     if race.ox.at.y + 90.0 >= 8_200.0 { touching.insert(0, :ox) }
@@ -29,11 +29,9 @@ test "the calendar agrees with a judge who watches the shoreline, whatever the p
 
 test "all twelve get ashore, and each is announced once" (crossing: Crossing, seed: u32) {
   set_time_limit(240s)
-  var race = Race(crossing, seed), rng = random.new(seed), announced = List<Animal>()
+  var race = Race(crossing, seed), player = Player(:blind, seed: seed), announced = List<Animal>()
   while race.arrivals.calendar() is none {
-    expect race.clock_ms < 150_000
-    press_at_random(edit race, edit rng)
-    for event in race.tick() {
+    for event in player.play_tick(edit race) {
       if event is :landed(animal) { announced.push(animal) }
     }
   }
@@ -73,12 +71,11 @@ fn way_of(step: F64) -> Side {
 test "he sets off to a side only after looking there, and never backs up or crosses the ropes" {
   set_time_limit(120s)
   seed = each(0..4)
-  var race = Race(:dusk, seed), rng = random.new(seed)
+  var race = Race(:dusk, seed), player = Player(:blind, seed: seed)
   var looked_ms = 0, going = Side.ahead, turns = 0
   while not race.ox.is_ashore() {
     before = copy race.ox
-    press_at_random(edit race, edit rng)
-    _ = race.tick()
+    _ = player.play_tick(edit race)
 
     (at, looking) = (race.ox.at, race.ox.mind.gaze.side)
     expect at.y >= before.at.y and at.x.abs() <= 660.0
@@ -238,13 +235,13 @@ test "every crossing can be won" (crossing: Crossing) {
 
 test "doing nothing loses, and so does doing one trick over and over" {
   set_time_limit(120s)
-  race = play(Race(:dawn, each(0..3)), each(Player.idle, Player.mashing))
+  race = play(Race(:dawn, each(0..3)), each(Style.idle, Style.mashing))
   expect calendar_of(race).place_of(:rat) >= 6
 }
 
-fn wins_of_40(crossing: Crossing, player: Player) -> Int {
+fn wins_of_40(crossing: Crossing, style: Style) -> Int {
   List.filled_by(40, i => i).count(seed => {
-    calendar_of(play(Race(crossing, seed), player)).place_of(:rat) == 0
+    calendar_of(play(Race(crossing, seed), style)).place_of(:rat) == 0
   })
 }
 

@@ -1,8 +1,7 @@
 // How far from the ox the leap's ring can be, for the tests of the layout.
-import random
 import ./mind { full_turn }
 import ./ox { Ox, top_speed }
-import ./players { press_at_random }
+import ./players { Player }
 import ./point { Point }
 import ./race { Race }
 import ./rat { Leap }
@@ -64,15 +63,13 @@ test "the ring reaches furthest sideways from the tail, and furthest ahead from 
 test "no race puts the ring beyond that reach" (crossing: Crossing, seed: u32) {
   set_time_limit(240s)
   (least, most) = ring_reach()
-  var race = Race(crossing, seed), rng = random.new(seed)
+  var race = Race(crossing, seed), player = Player(:blind, seed: seed)
   while race.rat is :riding(_) {
-    expect race.clock_ms < 150_000
     if race.possible_leap() is some(leap) {
       expect least.x - 0.01 <= leap.to.x - race.ox.at.x <= most.x + 0.01
       expect least.y <= leap.to.y - race.ox.at.y <= most.y
     }
 
-    press_at_random(edit race, edit rng)
-    _ = race.tick()
+    _ = player.play_tick(edit race)
   }
 }

@@ -1,6 +1,5 @@
-import random
 import ./peaches { Tally }
-import ./players { next_move, press_at_random }
+import ./players { Player }
 import ./race {
   Event, at_lunch, dawdle, press, ready_with_two, tick_for, tick_until_ox_at, with_two,
 }
@@ -110,14 +109,13 @@ test "in whole races he savours just after he's fed, and no turn comes unseen" {
   crossing = each(Crossing.all)
   var turns_in_bliss = 0
   for seed in 0..4 {
-    var race = Race(crossing, seed), rng = random.new(seed), since_fed_ms = 1_000, open_ms = 0
+    var race = Race(crossing, seed), player = Player(:fidgety, seed: seed)
+    var since_fed_ms = 1_000, open_ms = 0
     while not race.is_over() {
       expect is_savouring(race) == (since_fed_ms < 1_000)
-      if race.clock_ms % 200 == 0 and next_move(race, :skilled) is some(it) { race.send_rat(it) }
-      press_at_random(edit race, edit rng)
       heading = race.ox.mind.heading
       open_ms = if has_eyes_shut(race) { 0 } else { open_ms + 5 }
-      since_fed_ms = if race.tick().has(:fed) { 0 } else { since_fed_ms + 5 }
+      since_fed_ms = if player.play_tick(edit race).has(:fed) { 0 } else { since_fed_ms + 5 }
       if race.ox.mind.heading != heading {
         expect open_ms >= 350
         if is_savouring(race) { turns_in_bliss += 1 }
