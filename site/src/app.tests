@@ -1,7 +1,6 @@
 import test_tabs { BrowserTab, css, open_tab, wait }
-import ./reading {
-  gauge, open_muted, position, rotation, start_race, wait_for_the_leap, wait_until,
-}
+import ./helpers/playing { open_muted, start_race, wait_for_the_calendar, wait_for_the_leap, wait_until }
+import ./helpers/reading { gauge, position, rotation }
 
 with test_tabs
 
@@ -195,7 +194,7 @@ test "the first screen has the sound's button, the race has Pause too, and the c
   tab.click("Start the race")
   expect tab.is_visible("Unmute") and tab.is_visible("Pause")
   wait_for_the_leap(tab)
-  wait_until(() => tab.is_visible("Race again"))
+  wait_for_the_calendar(tab)
   expect not tab.is_visible("Unmute") and not tab.is_visible("Mute") and not tab.is_visible("Pause")
 }
 

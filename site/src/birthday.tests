@@ -1,15 +1,9 @@
 import test_tabs { BrowserTab, css }
-import ./reading { near_the_shore, wait_until }
+import ./helpers/playing { at_the_calendar }
 
 with test_tabs
 
 const warning = "A zodiac year begins at the lunar New Year, in late January or February. Born before it? Type the year before."
-
-fn at_the_calendar() -> BrowserTab {
-  tab = near_the_shore()
-  wait_until(() => tab.is_visible("Race again"))
-  tab
-}
 
 test "someone born in January 1990 is told to type 1989, and then gets the Snake's place" {
   set_time_limit(240s)

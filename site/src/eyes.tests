@@ -1,5 +1,6 @@
 import test_tabs { BrowserTab, css, wait }
-import ./reading { position, rotation, start_race }
+import ./helpers/playing { start_race }
+import ./helpers/reading { position, rotation }
 
 with test_tabs
 

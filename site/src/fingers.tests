@@ -1,6 +1,7 @@
 import random
 import test_tabs { BoundingBox, BrowserTab, css, wait }
-import ./reading { gauge, start_race, wait_for_the_leap, wait_until }
+import ./helpers/playing { start_race, wait_for_the_calendar, wait_for_the_leap }
+import ./helpers/reading { gauge }
 
 with test_tabs
 
@@ -177,7 +178,7 @@ test "the calendar's buttons take a tap while a thumb still rests where it did i
   tab.resize(1_024, 768)
   rest_on_the_water(tab, 1)
   wait_for_the_leap(tab)
-  wait_until(() => tab.is_visible("Race again"))
+  wait_for_the_calendar(tab)
   tap_with(tab, ".results {button}", 2)
   expect tab.is_visible(css(sign))
 }

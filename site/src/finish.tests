@@ -1,5 +1,6 @@
 import test_tabs { BrowserTab, css, wait }
-import ./reading { gauge, near_the_shore, open_muted, percent, position, start_race, wait_until }
+import ./helpers/playing { at_the_calendar, near_the_shore, open_muted, start_race, wait_for_the_calendar, wait_until }
+import ./helpers/reading { gauge, percent, position }
 import ./rules/zodiac { Animal }
 import ./words { ordinal }
 
@@ -128,8 +129,7 @@ fn expect_birth_years_to_follow(tab: BrowserTab, names: [Text]) {
 
 test "the calendar has all twelve in the order they were seen to land, and then a new race starts" {
   set_time_limit(240s)
-  tab = near_the_shore()
-  wait_until(() => tab.is_visible("Race again"))
+  tab = at_the_calendar()
   tab.press("space")
 
   names = tab.texts(css(".results li strong"))
@@ -162,7 +162,7 @@ test "a result is kept as the best for its own crossing, even after a reload" {
   expect tab.texts(css("main.at-night [aria-pressed=true] strong")) == ["Night"]
   tab.click("Start the race")
   wait(60s)
-  wait_until(() => tab.is_visible("Race again"))
+  wait_for_the_calendar(tab)
   expect tab.count(css(".rat.is-cheering")) == 1
   best = "Best: 12th in {tab.texts(css(".yours .time"))[0]}"
   expected = ["Few waves, sleepy rivals", "Choppy, and a real race", best]
@@ -200,7 +200,7 @@ test "a poor result spoils none of the bests, even those that another tab saved 
   bests =
     `"dawn":{"place":0,"ms":41000},"dusk":{"place":2,"ms":52500},"night":{"place":7,"ms":58250}`
   tab.store(:local, "records", `{"bests":{` + bests + "}}")
-  wait_until(() => tab.is_visible("Race again"))
+  wait_for_the_calendar(tab)
   tab.reload()
   expect tab.texts(css(".choice small"))
     == ["Best: 1st in 41.00 s", "Best: 3rd in 52.50 s", "Best: 8th in 58.25 s"]
@@ -210,7 +210,7 @@ test "the calendar is shown even if the result can't be saved" {
   set_time_limit(240s)
   tab = near_the_shore()
   tab.set_storage_full(true)
-  wait_until(() => tab.is_visible("Race again"))
+  wait_for_the_calendar(tab)
   expect tab.count(css(".results li")) == 12
   expect tab.is_visible("Your changes couldn't be saved on this device.")
 }
@@ -220,7 +220,7 @@ test "Stet's notice that a result wasn't saved doesn't lie over the next race, a
   notice = "Your changes couldn't be saved on this device."
   tab = near_the_shore()
   tab.set_storage_full(true)
-  wait_until(() => tab.is_visible("Race again"))
+  wait_for_the_calendar(tab)
   expect tab.is_visible(notice)
   tab.click("Race again")
   wait(1s)
@@ -236,7 +236,7 @@ test "racing again keeps the crossing" {
   tab.click(css(".choice.at-dusk"))
   tab.click("Start the race")
   wait(60s)
-  wait_until(() => tab.is_visible("Race again"))
+  wait_for_the_calendar(tab)
   tab.click("Race again")
   expect tab.count(css("main.at-dusk .standings")) == 1
 }

@@ -1,5 +1,6 @@
 import test_tabs { css, wait }
-import ./reading { gauge, position, start_race }
+import ./helpers/playing { start_race }
+import ./helpers/reading { gauge, position }
 
 with test_tabs
 

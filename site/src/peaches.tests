@@ -1,41 +1,9 @@
 import test_tabs { BrowserTab, css, wait }
-import ./reading { gauge, position, open_muted, start_race, wait_until }
+import ./helpers/playing { open_muted, pick_one, start_race, wait_for_the_calendar, wait_until }
+import ./helpers/reading { carried, floating, gauge, position }
 import ./rules/point { Point }
 
 with test_tabs
-
-// Those that are near enough to be drawn.
-fn floating(tab: BrowserTab) -> List<Point> {
-  count = tab.count(css(".peach.afloat"))
-  List.filled_by(count, i => position(tab, ".peach.afloat:nth-child({i + 1})"))
-}
-
-fn carried(tab: BrowserTab) -> Int { tab.count(css(".rat .peach.carried")) }
-
-// Steers for the next peach as a player would, and waits on the ear that's nearer to it.
-pub fn pick_one(tab: BrowserTab) {
-  had = carried(tab)
-  wait_until(() => {
-    if carried(tab) > had { return true }
-    if key_toward_peach(tab) is some(key) { tab.press(key) }
-    false
-  })
-}
-
-fn key_toward_peach(tab: BrowserTab) -> Text? {
-  (ox, rat) = (position(tab, ".ox"), position(tab, ".rat"))
-  if tab.count(css(".rat.is-running")) == 1 { return none }
-  if tab.is_visible("Wave! Keep to the horns until it has passed.") {
-    return if rat == ox { none } else { "down" }
-  }
-
-  ahead = floating(tab).filter(it => 0.0 < it.y - ox.y < 450.0)
-  offset = (try ahead.min_by(it => it.distance_to(ox))).x - ox.x
-  is_on_that_ear = (rat.x - ox.x) * offset.sign() > 60.0
-  is_off_course = offset.abs() > 170.0 and tab.count(css(".strongest.urge-veer")) == 0
-  if is_on_that_ear and not is_off_course { return none }
-  if offset < 0.0 { "left" } else { "right" }
-}
 
 test "a peach that he picks leaves the river, and is seen in his paws" {
   set_time_limit(120s)
@@ -159,14 +127,14 @@ test "the calendar's page gives the tally, and the next race starts afresh" {
 
   pick_one(tab)
   tab.press("down")
-  wait_until(() => tab.is_visible("Race again"))
+  wait_for_the_calendar(tab)
   expect tab.texts(css(".tally")) == ["Peaches: 3 fed, 1 washed away, 1 kept, 11 missed"]
   expect carried(tab) == 1
 
   tab.click("Race again")
   expect carried(tab) == 0 and on_button(tab) == ["0"]
   wait(60s)
-  wait_until(() => tab.is_visible("Race again"))
+  wait_for_the_calendar(tab)
   expect tab.texts(css(".tally")) == ["Peaches: 0 fed, 0 washed away, 0 kept, 16 missed"]
 }
 

@@ -1,5 +1,5 @@
 import test_tabs { css, open_blank_tab, wait }
-import ./reading { gauge }
+import ./helpers/reading { gauge }
 
 with test_tabs
 

@@ -1,6 +1,6 @@
 import test_tabs { BrowserTab, css, wait }
-import ./peaches { pick_one }
-import ./reading { open_muted, position, rotation, wait_until }
+import ./helpers/playing { open_muted, pick_one, wait_for_the_calendar, wait_until }
+import ./helpers/reading { position, rotation }
 import ./rules/river { Crossing, shore_y }
 
 with test_tabs
@@ -123,7 +123,7 @@ test "he savours on the sand, and has finished on the calendar's page, even if t
   wait(200ms)
   wait_until(() => tab.count(css(".dangling")) == 0)
   expect position(tab, ".ox").y + 90.0 >= shore_y and face(tab) == savouring
-  wait_until(() => tab.is_visible("Race again"))
+  wait_for_the_calendar(tab)
   expect tab.texts(css("h1")) == ["The Rat comes 12th"]
   expect face(tab) == as_usual and tab.count(css(".shut-eye, .cheek, .juice, .chewing")) == 0
   expect tab.count(css(".wheel .of-ox .pupils")) == 1 and tab.count(css("li .of-ox .pupils")) == 1

@@ -1,5 +1,6 @@
 import test_tabs { BrowserTab, css, wait }
-import ./reading { gauge, rotation, start_race }
+import ./helpers/playing { start_race }
+import ./helpers/reading { gauge, rotation }
 import ./rules/tricks { Trick }
 
 with test_tabs

@@ -1,7 +1,7 @@
 import random
 import test_tabs { BoundingBox, BrowserTab, css, wait }
-import ./peaches { pick_one }
-import ./reading { near_the_shore, position, rotation, start_race, wait_for_the_leap, wait_until }
+import ./helpers/playing { at_the_calendar, pick_one, start_race, wait_for_the_leap, wait_until }
+import ./helpers/reading { position, rotation }
 import ./rules/ox { muzzle_length }
 import ./rules/point { Point }
 import ./rules/reach { ring_reach }
@@ -229,8 +229,7 @@ test "in any window, neither marker hides the other when they're level" {
 
 test "in any window, the whole calendar stays on its paper" {
   set_time_limit(400s)
-  tab = near_the_shore()
-  wait_until(() => tab.is_visible("Race again"))
+  tab = at_the_calendar()
   var spoiled = List<(Int, Int)>()
   for (width, height) in windows() {
     tab.resize(width, height)

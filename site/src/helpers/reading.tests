@@ -1,44 +1,6 @@
-// Helpers for page tests, which start a race and read the drawing back.
-import test_tabs { BrowserTab, css, open_blank_tab, wait }
-import ./rules/point { Point }
-
-// Sound would move a test to Chromium, where a whole race takes a minute.
-pub fn open_muted(has_touch_screen: Bool = false) -> BrowserTab {
-  tab = open_blank_tab()
-  if has_touch_screen { tab.add_touch_screen() }
-  tab.visit("/")
-  tab.set_frame_rate(20)
-  tab.click("Mute")
-  tab
-}
-
-pub fn start_race(has_touch_screen: Bool = false) -> BrowserTab {
-  tab = open_muted(has_touch_screen: has_touch_screen)
-  tab.click("Start the race")
-  tab
-}
-
-pub fn near_the_shore() -> BrowserTab {
-  tab = start_race()
-  wait_for_the_leap(tab)
-  tab
-}
-
-pub fn wait_for_the_leap(tab: BrowserTab) {
-  tab.set_frame_rate(10)
-  wait(50s)
-  wait_until(() => not tab.is_disabled("Leap"))
-}
-
-// This looks five times a second, which is far cheaper than `becomes_true` over a whole race.
-pub fn wait_until(condition: fn() -> Bool) {
-  for _ in 0..600 {
-    if condition() { return }
-    wait(200ms)
-  }
-
-  panic("it didn't happen within two minutes")
-}
+// Helpers for page tests, which read back what's drawn.
+import test_tabs { BrowserTab, css }
+import ../rules/point { Point }
 
 // The numbers in one part of an element's transform, such as its "translate(3 4)".
 fn numbers_in(tab: BrowserTab, selector: Str, part: Str) -> List<F64> {
@@ -64,3 +26,11 @@ pub fn percent(tab: BrowserTab, selector: Str) -> F64 {
 pub fn gauge(tab: BrowserTab, selector: Str) -> Int {
   percent(tab, "{selector} .gauge > span").to_int() else panic("that's no whole number")
 }
+
+// The peaches that are afloat, and near enough to be drawn.
+pub fn floating(tab: BrowserTab) -> List<Point> {
+  count = tab.count(css(".peach.afloat"))
+  List.filled_by(count, i => position(tab, ".peach.afloat:nth-child({i + 1})"))
+}
+
+pub fn carried(tab: BrowserTab) -> Int { tab.count(css(".rat .peach.carried")) }
