@@ -1,5 +1,7 @@
 import test_tabs { BrowserTab, css, open_tab, wait }
-import ./helpers/playing { open_muted, start_race, wait_for_the_calendar, wait_for_the_leap, wait_until }
+import ./helpers/playing {
+  open_muted, start_race, wait_for_the_calendar, wait_for_the_leap, wait_until,
+}
 import ./helpers/reading { gauge, position, rotation }
 
 with test_tabs
@@ -23,21 +25,6 @@ test "ten rivals line up, each with its own face" {
 
 fn freshness(tab: BrowserTab, trick: Str) -> Int { gauge(tab, ".for-{trick}") }
 
-test "an arrow, a letter, a button and a touch all send the rat to tug the left ear" {
-  tab = start_race()
-  match each(0..4) {
-    0 => tab.press("left")
-    1 => tab.press("a")
-    2 => tab.click("Left ear")
-    else => tab.click(css(".spot.at-left_ear"))
-  }
-
-  wait(1s)
-  expect position(tab, ".rat").x < position(tab, ".ox").x - 80.0
-  expect position(tab, ".ox").x < -40.0 and rotation(tab, ".ox") == 28.0
-  expect freshness(tab, "left_ear") == 75 and freshness(tab, "right_ear") == 100
-}
-
 test "every arrow, letter, button and touch does its own trick, and no other" {
   set_time_limit(120s)
   controls = [
@@ -55,9 +42,18 @@ test "every arrow, letter, button and touch does its own trick, and no other" {
     else => tab.click(css(".spot.at-{trick}"))
   }
 
-  wait(600ms)
-  for (other, _, _, _) in controls {
-    expect freshness(tab, other) == if other == trick { 75 } else { 100 }
+  for pause in [600ms, 400ms] {
+    wait(pause)
+    for (other, _, _, _) in controls {
+      expect freshness(tab, other) == if other == trick { 75 } else { 100 }
+    }
+  }
+
+  if trick.ends_with("ear") {
+    side = if trick == "left_ear" { -1.0 } else { 1.0 }
+    (rat, ox) = (position(tab, ".rat"), position(tab, ".ox"))
+    expect (rat.x - ox.x) * side > 80.0 and ox.x * side > 40.0
+    expect rotation(tab, ".ox") == -28.0 * side
   }
 }
 

@@ -25,13 +25,17 @@ fn description(tab: BrowserTab) -> List<Text> {
 test "whatever is typed, the warning describes the field, and a year gets its own place" {
   set_time_limit(240s)
   tab = at_the_calendar()
-  for no_year in ["", "1", "199", "-997", "year"] {
+  names = tab.texts(css(".results li strong"))
+
+  // 1997 was a Year of the Ox, which came second.
+  tab.type("Born in", "1997")
+  expect tab.is_visible("You were an Ox. Now you're a {names[1]}!")
+  for no_year in ["199", "", "1", "-997", "year"] {
     tab.type("Born in", no_year)
-    expect description(tab) == [warning]
+    expect tab.is_visible("Type a year to see your new sign.") and description(tab) == [warning]
   }
 
   // 1984 was a Year of the Rat.
-  names = tab.texts(css(".results li strong"))
   signs = "Rat Ox Tiger Rabbit Dragon Snake Horse Goat Monkey Rooster Dog Pig".split(' ').list()
   for place, sign in signs {
     tab.type("Born in", "{1984 + place}")

@@ -1,5 +1,7 @@
 import test_tabs { BrowserTab, css, wait }
-import ./helpers/playing { at_the_calendar, near_the_shore, open_muted, start_race, wait_for_the_calendar, wait_until }
+import ./helpers/playing {
+  at_the_calendar, near_the_shore, open_muted, start_race, wait_for_the_calendar, wait_until,
+}
 import ./helpers/reading { gauge, percent, position }
 import ./rules/zodiac { Animal }
 import ./words { ordinal }
@@ -117,16 +119,6 @@ fn expect_wheel_to_show(tab: BrowserTab, names: [Text]) {
   }
 }
 
-fn expect_birth_years_to_follow(tab: BrowserTab, names: [Text]) {
-  // 1997 was a Year of the Ox, which came second.
-  tab.type("Born in", "1997")
-  expect tab.is_visible("You were an Ox. Now you're a {names[1]}!")
-  for mistake in ["199", "", "-997", "year"] {
-    tab.type("Born in", mistake)
-    expect tab.is_visible("Type a year to see your new sign.")
-  }
-}
-
 test "the calendar has all twelve in the order they were seen to land, and then a new race starts" {
   set_time_limit(240s)
   tab = at_the_calendar()
@@ -146,7 +138,6 @@ test "the calendar has all twelve in the order they were seen to land, and then 
   }
 
   expect_wheel_to_show(tab, names)
-  expect_birth_years_to_follow(tab, names)
 
   tab.click("Race again")
   wait(1s)
