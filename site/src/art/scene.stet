@@ -2,7 +2,7 @@
 import ../rules/ox { Ox }
 import ../rules/point { Point }
 import ../rules/race { Event, Race }
-import ../rules/rider { spot }
+import ../rules/rider { Perch }
 import ../rules/river { shore_y }
 import ../rules/savouring { has_eyes_shut, is_savouring }
 import ../rules/tricks { Trick }
@@ -92,12 +92,12 @@ view TouchSpots(ox: Ox, on.touch: Trick) {
     if event.button == 0 { on.touch(trick) }
   }
 
-  for trick in Trick.all.filter(it => it != :peach) {
+  for perch in Perch.all {
     <circle
-      class="spot at-{trick.name}"
+      class="spot at-{perch.name}"
       r="52"
-      transform={move_to(ox.point_on_body(spot(trick)))}
-      on.pointerdown={touch(event, trick)}
+      transform={move_to(ox.point_on_body(perch.spot))}
+      on.pointerdown={touch(event, perch.trick)}
     />
   }
   <g class="spot" transform={pose(ox)}>

@@ -1,4 +1,5 @@
 import ./race { Event, Race, among, leap_early, tick_for, tick_until_ox_at, wear_down, with_two }
+import ./rider { Perch }
 import ./river { River, Wave }
 import ./tricks { Trick }
 
@@ -10,7 +11,7 @@ fn on_left_ear(spots: [Point]) -> Race { among(River {}, spots, standing_on: :le
 
 test "a rat on an ear picks a peach that passes within 100, with no further press" {
   (distance, picks) = each((60.0, true), (99.0, true), (101.0, false), (120.0, false))
-  (ear, side) = each((Trick.left_ear, -1.0), (Trick.right_ear, 1.0))
+  (ear, side) = each((Perch.left_ear, -1.0), (Perch.right_ear, 1.0))
   spot = Point { x: side * (92.0 + distance), y: 400.0 }
   var race = among(River {}, [spot], standing_on: ear)
   events = tick_until_ox_at(edit race, 800.0)
@@ -22,7 +23,7 @@ test "a rat on an ear picks a peach that passes within 100, with no further pres
 
 test "he picks nothing from the horns or the tail" {
   spot = Point { x: 60.0, y: 400.0 }
-  var race = among(River {}, [spot], standing_on: each(Trick.horns, Trick.tail))
+  var race = among(River {}, [spot], standing_on: each(Perch.horns, Perch.tail))
   expect tick_until_ox_at(edit race, 900.0).is_empty() and race.peaches.carried() == 0
 }
 

@@ -1,14 +1,16 @@
 // Stand-ins for people, which play whole races in the tests.
 import random
-import ./race { Event, Race }
-import ./rider { Rider }
+import ./point { Point }
+import ./race { Event, Race, among, tick_until_ox_at }
+import ./rider { Perch, Rider }
+import ./river { River, shore_y }
 import ./tricks { Trick }
 
 // A mashing player tickles the tail at every move, and a tickling one whenever it's fresh. A blind
 // one presses about two keys a second at random, and a fidgety one adds those to skilled tricks.
 pub type Style = idle | mashing | tickling | skilled | blind | fidgety
 
-pub type Player { style: Style, rng: random.Rng }
+pub type Player { style: Style, rng: random.Rng, last_trick: Trick? = none }
 
 // The seed is for the presses that he makes at random.
 pub fn Player.new(style: Style, seed: Int = 0) -> Player { Player { style, rng: random.new(seed) } }
@@ -37,16 +39,22 @@ pub fn Player.play_tick(edit self, edit race: Race) -> List<Event> {
     if @rng.chance(0.001) { _ = race.leap() }
   }
 
-  race.tick()
+  events = race.tick()
+  for event in events {
+    if event is :heeded(trick) | :ignored(trick) { @last_trick = trick }
+  }
+
+  events
 }
 
 fn Player.next_move(self, race: Race) -> Trick? {
   :riding(rider) = race.rat else return none
   if @style == :mashing { return :tail }
 
-  // A leap from the tail is too short to beat the ox.
+  // A leap from the tail is too short to beat the ox. After a peach he's on the horns already, and
+  // pats them all the same, to keep the ox straight.
   if race.possible_leap() is not none {
-    return if rider.path == :horns { none } else { :horns }
+    return if rider.path == :horns and @last_trick != :peach { none } else { :horns }
   }
 
   if @style is :skilled | :fidgety { return skilled_move(race, rider) }
@@ -65,15 +73,23 @@ fn skilled_move(race: Race, rider: Rider) -> Trick? {
   ahead = race.peaches.list.filter(it => it.place == :afloat and -40.0 < it.at.y - ox.at.y < 380.0)
   if ahead.min_by(it => it.at.distance_to(ox.at)) is some(peach) {
     offset = peach.at.x - ox.at.x
-    ear: Trick = if offset < 0.0 { :left_ear } else { :right_ear }
+    ear: Perch = if offset < 0.0 { :left_ear } else { :right_ear }
     is_far = offset.abs() > 170.0
-    if is_far and ox.mind.gaze.urge != :veer { return ear }
+    if is_far and ox.mind.gaze.urge != :veer { return ear.trick }
     if peach.at.y - ox.at.y < 150.0 {
-      return if rider.path == ear { none } else { ear }
+      return if rider.path == ear { none } else { ear.trick }
     }
 
     if is_far { return none }
   }
 
   if ox.tricks.power(:tail) >= 95 { :tail } else { none }
+}
+
+test "a player whose chase ends as the leap opens pats the horns, once" {
+  var race = among(River {}, [Point { x: -92.0 }], standing_on: :left_ear)
+  _ = tick_until_ox_at(edit race, shore_y - 1_650.0)
+  var player = Player(:skilled), events = List<Event>()
+  while race.rat is :riding(_) { events.append(player.play_tick(edit race)) }
+  expect events.filter(it => it is not :landed(_)) == [Event.heeded(:peach), :fed, :heeded(:horns)]
 }

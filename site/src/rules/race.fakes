@@ -24,9 +24,9 @@ pub fn press(edit race: Race, trick: Trick) -> List<Event> {
 
 // A race whose first peaches are at these spots, and whose others are out of all reach. The rat has
 // taken his place without the ox feeling it.
-pub fn among(river: River, spots: [Point], standing_on: Trick = :horns) -> Race {
+pub fn among(river: River, spots: [Point], standing_on: Perch = :horns) -> Race {
   var rider = Rider()
-  rider.send(standing_on)
+  rider.send(standing_on.trick)
   while rider.scamper() is none {}
   peaches = Peaches(List.filled_by(peach_count, i => spots.get(i) else Point { x: 5_000.0 }))
   Race { ..Race(:dawn, 1), river, peaches, rat: :riding(rider) }

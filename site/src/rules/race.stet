@@ -5,7 +5,7 @@ import ./mind { Mind, Side }
 import ./ox { Ox }
 import ./peaches { Peaches }
 import ./rat { Leap, Rat }
-import ./rider { Rider, spot }
+import ./rider { Perch, Rider, perch_for }
 import ./rivals { Rival, has_all_ten, line_up, spread_out }
 import ./river { Crossing, River, peach_spots, shore_y }
 import ./tricks { Trick }
@@ -77,7 +77,7 @@ fn Race.stands_on_an_ear(self) -> Bool { @rat is :riding(on_back) and on_back.st
 
 // He needs a peach to dangle one, and has no paw free for another trick on the horns meanwhile.
 fn Race.can_try(self, trick: Trick) -> Bool {
-  if trick is :horns | :peach and @peaches.is_one_dangling() { return false }
+  if perch_for(trick) == :horns and @peaches.is_one_dangling() { return false }
   trick != :peach or @peaches.carried() > 0
 }
 
@@ -123,7 +123,7 @@ pub fn Race.leap(edit self) -> Bool {
 
 // This lasts until the wave has cleared the tail, or a rat who ran back at once would catch it up.
 pub fn Race.is_wave_near(self) -> Bool {
-  cleared_at = spot(:tail).y - crest_half_width
+  cleared_at = Perch.tail.spot.y - crest_half_width
   @river.waves.any(wave => cleared_at < wave.y - @ox.at.y < wave_warning_at)
 }
 

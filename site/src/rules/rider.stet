@@ -4,33 +4,36 @@ import ./point { Point }
 import ./tricks { Trick }
 import ./units { tick_ms }
 
-// Where each trick is done, measured from the crown of the ox's head.
-pub table spot(trick: Trick) -> Point {
-  :left_ear        => Point { x: -92.0, y: 22.0 }
-  :right_ear       => Point { x: 92.0, y: 22.0 }
-  :horns or :peach => Point {}
-  :tail            => Point { y: -225.0 }
+// The four places where he can stand. Each has its spot, measured from the crown of the ox's head,
+// the time that it takes to run there from the horns, and the trick that a touch there orders.
+pub table Perch | spot: Point                 | run_ms: Int | trick: Trick {
+  left_ear      | Point { x: -92.0, y: 22.0 } | 180         | :left_ear
+  right_ear     | Point { x: 92.0, y: 22.0 }  | 180         | :right_ear
+  horns         | Point {}                    | 0           | :horns
+  tail          | Point { y: -225.0 }         | 520         | :tail
 }
 
-// How long the run there takes, from the horns.
-table run_ms(trick: Trick) -> Int {
-  :left_ear or :right_ear => 180
-  :horns or :peach        => 0
-  :tail                   => 520
+// Where he has to be to do each trick.
+pub table perch_for(trick: Trick) -> Perch {
+  :left_ear        => :left_ear
+  :right_ear       => :right_ear
+  :horns or :peach => :horns
+  :tail            => :tail
 }
 
 pub const clinging_ms = 2_500
 
 const tip_of_tail = Point { y: -290.0 }
 
+// He's on the path from the horns to one perch, and has run `along_ms` of it.
 pub type Rider {
-  pub readonly path: Trick = :horns,
+  pub readonly path: Perch = :horns,
   along_ms: Int = 0,
   pub readonly errand: Trick? = none,
   clings_for_ms: Int = 0,
   swept_from: Point = Point {},
 }
-  claim 0 <= @along_ms <= run_ms(@path) and @along_ms % tick_ms == 0
+  claim 0 <= @along_ms <= @path.run_ms and @along_ms % tick_ms == 0
   claim if @clings_for_ms > 0 { @path == :tail and @errand is none }
 
 pub fn Rider.new() -> Rider { Rider {} }
@@ -38,26 +41,26 @@ pub fn Rider.new() -> Rider { Rider {} }
 pub fn Rider.is_clinging(self) -> Bool { @clings_for_ms > 0 }
 
 pub spec fn Rider.is_on_the_horns(self) -> Bool {
-  @path is :horns | :peach and @along_ms == 0 and not @is_clinging()
+  @path == :horns and @along_ms == 0 and not @is_clinging()
 }
 
 pub fn Rider.stands_on_an_ear(self) -> Bool {
-  @path is :left_ear | :right_ear and @along_ms >= run_ms(@path) and @errand is none
+  @path is :left_ear | :right_ear and @along_ms >= @path.run_ms and @errand is none
 }
 
 // Where he is, measured from the crown of the ox's head.
 pub fn Rider.offset(self) -> Point {
   if not @is_clinging() {
-    return Point {}.toward(spot(@path), F64(@along_ms) / F64(max(1, run_ms(@path))))
+    return Point {}.toward(@path.spot, F64(@along_ms) / F64(max(1, @path.run_ms)))
   }
 
   carried = min(F64(clinging_ms - @clings_for_ms) / 500.0, 1.0)
   climbed = max(1.0 - F64(@clings_for_ms) / 400.0, 0.0)
-  @swept_from.toward(tip_of_tail, carried).toward(spot(:tail), climbed)
+  @swept_from.toward(tip_of_tail, carried).toward(Perch.tail.spot, climbed)
 }
 
 // The head and the shoulders stay above a wave. The ears, the rump and the tail go under.
-pub fn Rider.is_low(self) -> Bool { @along_ms > run_ms(@path) / 2 }
+pub fn Rider.is_low(self) -> Bool { @along_ms > @path.run_ms / 2 }
 
 // A new errand replaces the one that he's on.
 pub fn Rider.send(edit self, trick: Trick) {
@@ -67,15 +70,18 @@ pub fn Rider.send(edit self, trick: Trick) {
 // Lets one tick pass. Returns the trick that he does, if he has just got there.
 pub fn Rider.scamper(edit self) -> Trick? {
   claim if result is some(trick) {
-    old @errand == trick and @errand is none and @path == trick and @along_ms >= run_ms(trick)
+    old @errand == trick
+      and @errand is none
+      and @path == perch_for(trick)
+      and @along_ms >= @path.run_ms
   }
 
   @clings_for_ms = max(0, @clings_for_ms - tick_ms)
-  errand = try @errand
-  if @along_ms == 0 { @path = errand }
-  if @path != errand {
+  goal = perch_for(try @errand)
+  if @along_ms == 0 { @path = goal }
+  if @path != goal {
     @along_ms -= tick_ms
-  } else if @along_ms < run_ms(errand) {
+  } else if @along_ms < goal.run_ms {
     @along_ms += tick_ms
   } else {
     return @errand.take()
@@ -92,7 +98,7 @@ pub fn Rider.meet_wave(edit self) -> Bool {
   if @is_clinging() or not @is_low() { return false }
   self = Rider {
     path: :tail,
-    along_ms: run_ms(:tail),
+    along_ms: Perch.tail.run_ms,
     clings_for_ms: clinging_ms,
     swept_from: @offset(),
   }

@@ -11,7 +11,13 @@ test "he runs from the tail to an ear by way of the horns" {
   expect time_to(edit rider, :tail) == 520
   expect time_to(edit rider, :tail) == 0
   expect time_to(edit rider, :left_ear) == 700
-  expect rider.offset() == spot(:left_ear)
+  expect rider.offset() == Perch.left_ear.spot
+}
+
+test "a rat who has dangled a peach is on the horns, as one who has patted them is" {
+  var rider = Rider()
+  _ = time_to(edit rider, :tail)
+  expect time_to(edit rider, each(Trick.horns, Trick.peach)) == 520 and rider == Rider()
 }
 
 test "he never jumps, however often he's sent somewhere else" (orders: List<(Trick, u8)>) {
@@ -20,7 +26,7 @@ test "he never jumps, however often he's sent somewhere else" (orders: List<(Tri
     rider.send(trick)
     for _ in 0..ticks {
       before = rider.offset()
-      if rider.scamper() is some(done) { expect done == trick and before == spot(trick) }
+      if rider.scamper() is some(done) { expect done == trick and before == perch_for(trick).spot }
       expect before.distance_to(rider.offset()) < 3.0
     }
   }

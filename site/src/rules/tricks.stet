@@ -1,8 +1,8 @@
 // The rat's five tricks, and how each one wears out with use and comes back with rest.
 import ./units { Strength, tick_ms }
 
-// A trick is named for the place where it's done, but for the peach, which he dangles from the
-// horns. Left and right are as the player sees them.
+// What the rat can do. Where he stands to do it is a Perch, in rider.stet. Left and right are as
+// the player sees them.
 pub type Trick = left_ear | right_ear | horns | tail | peach
 
 const cost_of_use = 25
