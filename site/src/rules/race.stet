@@ -6,7 +6,7 @@ import ./ox { Ox }
 import ./peaches { Peaches }
 import ./rat { Leap, Rat }
 import ./rider { Perch, Rider, perch_for }
-import ./rivals { Rival, has_all_ten, line_up, spread_out }
+import ./rivals { Rival, has_all_ten, move_rivals, starting_rivals }
 import ./river { Crossing, River, peach_spots, shore_y }
 import ./tricks { Trick }
 import ./units { tick_ms }
@@ -62,7 +62,7 @@ pub fn Race.new(crossing: Crossing, seed: Int) -> Race {
 
   var rng = random.new(seed)
   river = River.generate(crossing, edit rng)
-  rivals = line_up(crossing, edit rng)
+  rivals = starting_rivals(crossing, edit rng)
   Race { crossing, river, rivals, peaches: Peaches(peach_spots(edit rng)) }
 }
 
@@ -139,7 +139,7 @@ pub fn Race.tick(edit self) -> List<Event> {
   @clock_ms += tick_ms
   @roll_waves()
   if @move_ox() is some(event) { events.push(event) }
-  @move_rivals()
+  move_rivals(edit @rivals, @clock_ms, @ox.at)
   if @move_rat() is some(event) { events.push(event) }
   if @stands_on_an_ear() and @peaches.pick(@rat.position(@ox)) { events.push(:picked) }
   events + @record_arrivals()
@@ -156,13 +156,6 @@ fn Race.move_ox(edit self) -> Event? {
   @ox.eat_peach()
   @peaches.feed(@clock_ms)
   :fed
-}
-
-fn Race.move_rivals(edit self) {
-  claim identical(self, Race { ..old self, rivals: @rivals })
-
-  for edit rival in @rivals { rival.swim(@clock_ms, @ox.at) }
-  spread_out(edit @rivals, @ox.at.x)
 }
 
 // While a peach dangles, any errand takes the rat off the horns in this same tick.

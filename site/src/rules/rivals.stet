@@ -31,12 +31,24 @@ const entrants = [
 
 const luck_ms = 3_000
 
-// Two rivals on the beach stand at least this far apart, which is a little more than a face's
-// width.
-const elbow_room = 115.0
+// A rival gives way while it's less than this far ahead of the ox or behind him, and then keeps
+// about this far to his side.
+const giving_way_within = 300.0
+const berth = 195.0
 
-// They start to make that room this far out, so that nobody has to jump aside when one lands.
-const shallows = 400.0
+// The berth is wider by this share of how far out its lane is from the ox, or narrower if the lane
+// is beyond him. Only so much of that distance counts.
+const stagger_share = 0.4
+const most_staggered = 100.0
+
+// It eases sideways, at this many times the distance left in a second. Only so much of that counts.
+const easing_rate = 4.0
+const most_eased = 90.0
+
+// Two rivals on the beach stand at least this far apart, which is a little more than a face's
+// width. They start to make that room in the last stretch, so that nobody has to jump aside.
+const elbow_room = 115.0
+const last_stretch = 400.0
 
 pub data Rival { key animal: Animal, lane: F64, pace: Pace, lands_at_ms: Int, at: Point }
 
@@ -47,7 +59,7 @@ pub spec fn has_all_ten(rivals: [Rival]) -> Bool {
   }
 }
 
-pub fn line_up(crossing: Crossing, edit rng: random.Rng) -> List<Rival> {
+pub fn starting_rivals(crossing: Crossing, edit rng: random.Rng) -> List<Rival> {
   claim has_all_ten(result)
 
   entrants.map(entrant => Rival {
@@ -59,9 +71,21 @@ pub fn line_up(crossing: Crossing, edit rng: random.Rng) -> List<Rival> {
   })
 }
 
-pub fn Rival.swim(edit self, clock_ms: Int, ox_at: Point) {
-  x = @at.x + per_tick(4.0 * (@clear_of(ox_at) - @at.x).clamp(-90.0, 90.0))
-  @at = Point { x, y: shore_y * @share_crossed(clock_ms) }
+// Lets one tick pass. A rival moves sideways in two ways, and neither costs it any time.
+//
+// First it swims toward its lane, or gives way to the ox. That minds only him, so it can leave two
+// rivals in one place, which is allowed in open water. Then those near the beach are spread out.
+// That minds only the other rivals, and comes last so that the first can't undo it.
+pub fn move_rivals(edit rivals: List<Rival>, clock_ms: Int, ox_at: Point) {
+  claim if has_all_ten(old rivals) { has_all_ten(rivals) }
+
+  for edit rival in rivals { rival.swim(clock_ms, ox_at) }
+  spread_out(edit rivals, ox_at.x)
+}
+
+fn Rival.swim(edit self, clock_ms: Int, ox_at: Point) {
+  to_go = (@wanted_x(ox_at) - @at.x).clamp(-most_eased, most_eased)
+  @at = Point { x: @at.x + per_tick(easing_rate * to_go), y: shore_y * @share_crossed(clock_ms) }
 }
 
 fn Rival.share_crossed(self, clock_ms: Int) -> F64 {
@@ -72,22 +96,22 @@ fn Rival.share_crossed(self, clock_ms: Int) -> F64 {
   (F64(from) + F64(to - from) * within) / 100.0
 }
 
-// A rival leaves its lane to give the ox room, which costs it no time.
-fn Rival.clear_of(self, ox_at: Point) -> F64 {
-  if not (-300.0 < @at.y - ox_at.y < 300.0) { return @lane }
+// That's its lane, unless it has to leave that to give the ox his berth.
+fn Rival.wanted_x(self, ox_at: Point) -> F64 {
+  if not (-giving_way_within < @at.y - ox_at.y < giving_way_within) { return @lane }
 
-  // Each lane keeps a different distance, so that two who give way are seldom in one place.
-  spread = (@lane - ox_at.x).clamp(-100.0, 100.0) * 0.4
+  // This only makes it less likely that two who give way to the same side overlap.
+  stagger = (@lane - ox_at.x).clamp(-most_staggered, most_staggered) * stagger_share
   if @at.x < ox_at.x {
-    min(@lane, ox_at.x - 195.0 + spread)
+    min(@lane, ox_at.x - berth + stagger)
   } else {
-    max(@lane, ox_at.x + 195.0 + spread)
+    max(@lane, ox_at.x + berth + stagger)
   }
 }
 
 // Whoever is nearest to the ox's line stays put, and each of the others moves outward until it's
 // clear of those within. So nobody is pushed into his way.
-pub fn spread_out(edit rivals: List<Rival>, ox_x: F64) {
+fn spread_out(edit rivals: List<Rival>, ox_x: F64) {
   // This moves them only sideways, so it can't change who lands when.
   claim rivals.size == old rivals.size
   claim every i, was in old rivals {
@@ -115,4 +139,8 @@ pub fn spread_out(edit rivals: List<Rival>, ox_x: F64) {
   }
 }
 
-fn Rival.room_needed(self) -> F64 { elbow_room * (1.0 - (shore_y - @at.y) / shallows) }
+// It needs none in open water, and then more and more, up to its full elbow room at the shore.
+fn Rival.room_needed(self) -> F64 {
+  to_shore = shore_y - @at.y
+  if to_shore >= last_stretch { 0.0 } else { elbow_room * (1.0 - to_shore / last_stretch) }
+}
