@@ -94,21 +94,21 @@ test "Pause holds the race with a thumb on the water, and after both have lifted
 
 // What a finger can land on early in a race. Peach and Leap are still disabled, and the standings
 // let a touch through to the water.
-table Place | selector: Str {
-  left_ear  | ".for-left_ear"
-  right_ear | ".for-right_ear"
-  horns     | ".for-horns"
-  tail      | ".for-tail"
-  peach     | ".for-peach"
-  leap      | ".leap"
-  mute      | ".corner button:last-child"
-  opinions  | ".opinions"
-  water     | ".standings p"
+table Target | selector: Str {
+  left_ear   | ".for-left_ear"
+  right_ear  | ".for-right_ear"
+  horns      | ".for-horns"
+  tail       | ".for-tail"
+  peach      | ".for-peach"
+  leap       | ".leap"
+  mute       | ".corner button:last-child"
+  opinions   | ".opinions"
+  water      | ".standings p"
 }
 
 // The buttons that answer a step: a trick's by its gauge falling, and Mute by its name changing.
-fn answers_to(tab: BrowserTab, step: fn()) -> List<Place> {
-  tricks = [Place.left_ear, :right_ear, :horns, :tail, :peach]
+fn answers_to(tab: BrowserTab, step: fn()) -> List<Target> {
+  tricks = [Target.left_ear, :right_ear, :horns, :tail, :peach]
   (before, was_muted) = (tricks.map(it => gauge(tab, it.selector)), tab.is_visible("Unmute"))
   step()
   wait(750ms)
@@ -126,10 +126,10 @@ test "a button answers a finger as it lands, and nothing else that any of three 
   for _ in 0..10 {
     finger = 1 + rng.below(3)
     if fingers.get(finger) is not some(box) {
-      place = Place.all[rng.below(Place.all.size)]
-      expected = [place].filter(it => it is not :peach | :leap | :opinions | :water)
-      expect answers_to(tab, () => put_finger_on(tab, css(place.selector), finger)) == expected
-      fingers[finger] = tab.bounding_box(css(place.selector))
+      target = Target.all[rng.below(Target.all.size)]
+      expected = [target].filter(it => it is not :peach | :leap | :opinions | :water)
+      expect answers_to(tab, () => put_finger_on(tab, css(target.selector), finger)) == expected
+      fingers[finger] = tab.bounding_box(css(target.selector))
     } else if rng.chance(0.5) {
       (x, y) = (box.x + 60.0 * rng.float(), box.y + 50.0 * rng.float())
       expect answers_to(tab, () => tab.finger_move(css(".game"), x, y, finger: finger)) == []

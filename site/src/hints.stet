@@ -41,11 +41,11 @@ pub fn hint_for(race: Race, news: Event?) -> Hint? {
 // Each is given until he has done it once in this race.
 fn peach_lesson(race: Race) -> Hint? {
   peaches = race.peaches.list
-  if peaches.all(peach => peach.place == :afloat) {
+  if peaches.all(peach => peach.state == :afloat) {
     return if peaches.any(peach => 0.0 < peach.at.y - race.ox.at.y < 500.0) { :pick } else { none }
   }
 
-  has_dangled = peaches.any(peach => peach.place is :dangling | :fed(_))
+  has_dangled = peaches.any(peach => peach.state is :dangling | :fed(_))
   can_dangle = race.peaches.carried() > 0 and not race.ox.is_tired_of(:peach)
   if can_dangle and not has_dangled { :dangle } else { none }
 }

@@ -56,6 +56,6 @@ pub view Spill(peaches: [Peach], clock_ms: Int, rat_at: Point) {
 
 // How much of its tumble is over, if it's in one.
 fn share_spilled(peach: Peach, clock_ms: Int) -> F64? {
-  :washed_away(at_ms) = peach.place else return none
+  :washed_away(at_ms) = peach.state else return none
   if clock_ms - at_ms < spill_ms { F64(clock_ms - at_ms) / F64(spill_ms) } else { none }
 }

@@ -44,7 +44,7 @@ pub view Scene(race: Race, news: Event?, on.touch: Trick) {
       }
       <g>
         for peach in race.peaches.list {
-          if peach.place == :afloat and is_in_view(peach.at.y) {
+          if peach.state == :afloat and is_in_view(peach.at.y) {
             <fruit.FloatingPeach at={peach.at}/>
           }
         }

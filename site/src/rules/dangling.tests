@@ -1,6 +1,6 @@
 import ./mind { Pull, Wish }
 import ./ox { appetite }
-import ./peaches { Place, Tally }
+import ./peaches { State, Tally }
 import ./race {
   Event, Race, at_lunch, on_open_water, press, ready_with_two, tick_for, tick_until_ox_at, with_two,
 }
@@ -9,7 +9,7 @@ import ./tricks { Trick }
 
 const chase = Wish { urge: :chase }
 
-fn places(race: Race) -> List<Place> { race.peaches.list[..2].map(peach => peach.place) }
+fn states(race: Race) -> List<State> { race.peaches.list[..2].map(peach => peach.state) }
 
 fn rats_pull(race: Race) -> Pull { race.ox.pulls(race.river)[3] }
 
@@ -24,7 +24,7 @@ test "with empty paws, ordering a peach does nothing, and doesn't interrupt a ru
 test "the ox looks at a peach, chases it, and is fed it after three seconds" {
   var race = ready_with_two(River {})
   expect press(edit race, :peach) == [Event.heeded(:peach)]
-  expect places(race) == [Place.dangling, :carried] and race.ox.tricks.power(:peach) == 75
+  expect states(race) == [State.dangling, :carried] and race.ox.tricks.power(:peach) == 75
 
   _ = tick_for(edit race, 350)
   expect race.ox.mind.gaze == chase and race.ox.mind.following.urge == :shore
@@ -38,13 +38,13 @@ test "the ox looks at a peach, chases it, and is fed it after three seconds" {
 
   expect tick_for(edit race, 1_995).is_empty() and appetite(race.ox) > 75
   expect rats_pull(race) == Pull { wish: chase, strength: 100 }
-  expect race.tick() == [Event.fed] and places(race) == [Place.fed(9_010), :carried]
+  expect race.tick() == [Event.fed] and states(race) == [State.fed(9_010), :carried]
   expect rats_pull(race).strength == 0 and appetite(race.ox) == 55 and race.ox.speed > 359.0
   expect race.ox.tricks.power(:peach) == 90 and race.ox.tricks.power(:horns) == 100
 
   expect press(edit race, :peach) == [Event.heeded(:peach)]
   expect rats_pull(race) == Pull { wish: chase, strength: 90 }
-  expect race.ox.tricks.power(:peach) == 65 and places(race) == [Place.fed(9_010), :dangling]
+  expect race.ox.tricks.power(:peach) == 65 and states(race) == [State.fed(9_010), :dangling]
 }
 
 test "he runs to the horns to dangle a peach, which replaces the last trick" {
@@ -81,7 +81,7 @@ test "a peach at 65 doesn't while they last, and he's fed it all the same" {
 test "he ignores a peach at 30, which stays in the rat's paws, until the trick has been rested" {
   var race = at_lunch(30)
   expect press(edit race, :peach) == [Event.ignored(:peach)] and race.ox.tricks.power(:peach) == 5
-  expect tick_for(edit race, 11_000).is_empty() and places(race) == [Place.carried, :carried]
+  expect tick_for(edit race, 11_000).is_empty() and states(race) == [State.carried, :carried]
   expect race.ox.tricks.power(:peach) == 100 and press(edit race, :peach) == [Event.heeded(:peach)]
 }
 
@@ -91,7 +91,7 @@ test "he's fed as the rat leaves the horns, and the next trick works as usual" {
   _ = press(edit race, :peach)
   _ = tick_for(edit race, 1_000)
   expect press(edit race, trick) == [Event.fed] and race.rat.position(race.ox) != race.ox.at
-  expect places(race) == [Place.fed(7_015), :carried] and rats_pull(race).strength == 0
+  expect states(race) == [State.fed(7_015), :carried] and rats_pull(race).strength == 0
   expect tick_for(edit race, run_ms) == [Event.heeded(trick)] and rats_pull(race).strength == 100
 }
 
@@ -103,7 +103,7 @@ test "a leap during a dangle feeds him, and lands where the ring showed" {
   ring = race.possible_leap()?.to else panic("the shore is near")
   expect race.leap() and race.tick() == [Event.fed]
   _ = tick_for(edit race, 695)
-  expect race.rat == :ashore(ring) and places(race) == [Place.fed(race.clock_ms - 695), :carried]
+  expect race.rat == :ashore(ring) and states(race) == [State.fed(race.clock_ms - 695), :carried]
 }
 
 test "he's fed as he lands, and the rat keeps his other peach" {
@@ -115,7 +115,7 @@ test "he's fed as he lands, and the rat keeps his other peach" {
   landed_ms = race.clock_ms
   _ = press(edit race, :peach)
   _ = tick_for(edit race, 1_000)
-  expect race.is_ashore(:rat) and places(race) == [Place.fed(landed_ms), :carried]
+  expect race.is_ashore(:rat) and states(race) == [State.fed(landed_ms), :carried]
   expect race.peaches.tally() == Tally { fed: 1, washed_away: 0, kept: 1, missed: 14 }
 }
 
@@ -124,5 +124,5 @@ test "a wave takes neither peach from a rat who's dangling one, and the dangle g
   expect race.river.waves[0].y > race.ox.at.y + 100.0
   _ = press(edit race, :peach)
   expect tick_for(edit race, 2_995).is_empty() and not race.is_wave_near()
-  expect places(race) == [Place.dangling, :carried] and race.ox.mind.following == chase
+  expect states(race) == [State.dangling, :carried] and race.ox.mind.following == chase
 }

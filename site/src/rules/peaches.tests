@@ -17,7 +17,7 @@ test "a rat on an ear picks a peach that passes within 100, with no further pres
   events = tick_until_ox_at(edit race, 800.0)
   expect events == if picks { [Event.picked] } else { [] }
   expect race.peaches.list[0]
-    == Peach { id: 0, at: spot, place: if picks { :carried } else { :afloat } }
+    == Peach { id: 0, at: spot, state: if picks { :carried } else { :afloat } }
   expect Trick.all.all(trick => race.ox.tricks.power(trick) == 100)
 }
 
@@ -32,7 +32,7 @@ test "with two in his paws he leaves a third afloat, even if all three come at o
   var race =
     on_left_ear(List.filled_by(3, i => Point { x: left_ear_x - 60.0, y: 400.0 + gap * F64(i) }))
   _ = tick_until_ox_at(edit race, 1_200.0)
-  expect race.peaches.list[..3].map(peach => peach.place) == [Place.carried, :carried, :afloat]
+  expect race.peaches.list[..3].map(peach => peach.state) == [State.carried, :carried, :afloat]
 }
 
 test "he can't pick while he runs, and picks as he tugs, even if the ox ignores that" {
@@ -57,9 +57,9 @@ test "a wave that catches him on the tail or an ear washes both away, for good" 
   var race = with_two(one_wave)
   race.send_rat(each(Trick.tail, Trick.left_ear))
   while not race.tick().has(:swept) { expect race.peaches.carried() == 2 and race.clock_ms < 5_000 }
-  washed = Place.washed_away(race.clock_ms)
+  washed = State.washed_away(race.clock_ms)
   for _ in 0..2 {
-    expect race.peaches.carried() == 0 and race.peaches.list.count(it => it.place == washed) == 2
+    expect race.peaches.carried() == 0 and race.peaches.list.count(it => it.state == washed) == 2
     _ = tick_for(edit race, 5_000)
   }
 }
@@ -71,5 +71,5 @@ test "if a wave and a peach reach him in the same tick, the peach stays afloat" 
   var race = among(river, [Point { x: left_ear_x }], standing_on: :left_ear)
   expect race.tick() == [if has_wave { Event.swept } else { Event.picked }]
   expect tick_for(edit race, 3_000).is_empty()
-  expect race.peaches.list[0].place == if has_wave { :afloat } else { :carried }
+  expect race.peaches.list[0].state == if has_wave { :afloat } else { :carried }
 }

@@ -70,7 +70,7 @@ fn skilled_move(race: Race, rider: Rider) -> Trick? {
     return if rider.is_low() { :horns } else { none }
   }
 
-  ahead = race.peaches.list.filter(it => it.place == :afloat and -40.0 < it.at.y - ox.at.y < 380.0)
+  ahead = race.peaches.list.filter(it => it.state == :afloat and -40.0 < it.at.y - ox.at.y < 380.0)
   if ahead.min_by(it => it.at.distance_to(ox.at)) is some(peach) {
     offset = peach.at.x - ox.at.x
     ear: Perch = if offset < 0.0 { :left_ear } else { :right_ear }

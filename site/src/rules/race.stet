@@ -39,7 +39,7 @@ pub type Race {
   claim has_all_ten(@rivals)
   // There's no way back onto the ox or into the air, so there's no second leap.
   claim every method { (old @rat).may_become(@rat) }
-  // Each peach has one place, and only ever moves on from it.
+  // Each peach has one state, and only ever moves on from it.
   claim every method { (old @peaches).may_become(@peaches) }
   // The ox has the urge for a peach just while one dangles, and never has to wait over 3 s for it.
   claim @ox.is_offered_peach() == @peaches.is_one_dangling()
@@ -52,7 +52,7 @@ pub type Race {
 pub fn Race.new(crossing: Crossing, seed: Int) -> Race {
   claim every trick: Trick { result.ox.tricks.power(trick) == 100 }
   claim result.has_footing() and result.arrivals.list.is_empty()
-  claim every peach in result.peaches.list { peach.place == :afloat }
+  claim every peach in result.peaches.list { peach.state == :afloat }
 
   // The rat has no errand, and no pull on the ox, until the player gives an order.
   claim result.errand() is none

@@ -7,11 +7,11 @@ const savouring_ms = 1_000
 pub fn is_savouring(race: Race) -> Bool {
   claim result
     == (not race.is_over() and any peach in race.peaches.list {
-      peach.place is :fed(at_ms) and race.clock_ms < at_ms + 1_000
+      peach.state is :fed(at_ms) and race.clock_ms < at_ms + 1_000
     })
 
   not race.is_over() and race.peaches.list.any(peach => {
-    peach.place is :fed(at_ms) and race.clock_ms - at_ms < savouring_ms
+    peach.state is :fed(at_ms) and race.clock_ms - at_ms < savouring_ms
   })
 }
 
@@ -36,7 +36,7 @@ pub proof fn savours_what_he_is_fed(race: Race, next: Race) {
 
   prove race.peaches.may_become(next.peaches)
   prove every i, peach in next.peaches.list {
-    if peach.place is :fed(_) and not is_fed { race.peaches.list[i].place == peach.place }
+    if peach.state is :fed(_) and not is_fed { race.peaches.list[i].state == peach.state }
   }
 }
 

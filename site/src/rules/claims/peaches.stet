@@ -1,4 +1,4 @@
-// Each of the 16 peaches is always in just one place.
+// Each of the 16 peaches is always in just one state.
 //
 // This has what a tick does. The claims in ../peaches.stet add the counts and the steps that a
 // peach can take, those on Race tie the ox's urge to the dangle, and Race.send_rat's says when one
@@ -18,8 +18,8 @@ spec fn picks_all_in_reach(before: Race, after: Race) -> Bool {
     rat_at = after.rat.position(after.ox)
     is_in_reach = after.stands_on_an_ear() and peach.at.distance_to(rat_at) <= 100.0
     is_full = after.peaches.carried() == 2
-    if before.peaches.list[i].place == :afloat {
-      if peach.place == :afloat { not is_in_reach or is_full } else { is_in_reach }
+    if before.peaches.list[i].state == :afloat {
+      if peach.state == :afloat { not is_in_reach or is_full } else { is_in_reach }
     }
   }
 }
@@ -28,8 +28,8 @@ spec fn picks_all_in_reach(before: Race, after: Race) -> Bool {
 spec fn keeps_hold_of_them(before: Race, after: Race, events: [Event]) -> Bool {
   if events.has(:swept) and not after.is_swept_bare() { return false }
   every i, peach in after.peaches.list {
-    if before.peaches.list[i].place == :carried and peach.place != :carried {
-      events.has(if peach.place == :dangling { :heeded(:peach) } else { :swept })
+    if before.peaches.list[i].state == :carried and peach.state != :carried {
+      events.has(if peach.state == :dangling { :heeded(:peach) } else { :swept })
     }
   }
 }
@@ -46,7 +46,7 @@ spec fn dangles_until_fed(before: Race, after: Race) -> Bool {
 // A peach that he's fed keeps the time of that tick.
 spec fn notes_when_he_is_fed(before: Race, after: Race) -> Bool {
   every i, peach in after.peaches.list {
-    if before.peaches.list[i].place == :dangling and peach.place is :fed(at_ms) {
+    if before.peaches.list[i].state == :dangling and peach.state is :fed(at_ms) {
       at_ms == after.clock_ms
     }
   }
@@ -57,8 +57,8 @@ spec fn ox_is_fed_when_due(before: Race, after: Race, event: Event?) -> Bool {
   is_staying = after.is_on_the_horns() and after.errand() is none
   goes_on = is_staying and before.ox.nudged_ms() + 5 < 3_000 and not after.ox.is_ashore()
   moves_only_the_dangling_one = every i, peach in after.peaches.list {
-    was = before.peaches.list[i].place
-    peach.place == if was == :dangling and not goes_on { :fed(after.clock_ms) } else { was }
+    was = before.peaches.list[i].state
+    peach.state == if was == :dangling and not goes_on { :fed(after.clock_ms) } else { was }
   }
 
   moves_only_the_dangling_one
@@ -75,9 +75,9 @@ spec fn ox_is_fed_when_due(before: Race, after: Race, event: Event?) -> Bool {
 // nothing disturbs him while he waits on the horns.
 spec fn rat_parts_with_peaches(before: Race, after: Race, event: Event?) -> Bool {
   moves_only_carried_ones = every i, peach in after.peaches.list {
-    was = before.peaches.list[i].place
-    peach.place == was
-      or (was == :carried and (peach.place == :dangling) == (event == :heeded(:peach)))
+    was = before.peaches.list[i].state
+    peach.state == was
+      or (was == :carried and (peach.state == :dangling) == (event == :heeded(:peach)))
   }
 
   is_left_in_peace = event is not some(:heeded(_) | :ignored(_) | :swept)
