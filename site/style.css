@@ -24,9 +24,7 @@
 }
 
 /* These are the look's own sizes, which it gives in rem. */
-.game { --text: 0.875; --small-text: 0.8125; --icon-button: 2; }
-.standings, .dashboard, .dashboard button, .corner button { font-size: calc(var(--text) * var(--unit)); }
-.corner button { width: calc(var(--icon-button) * var(--unit)); min-height: 0; aspect-ratio: 1; }
+.game { --text: 0.875; --small-text: 0.8125; }
 
 .at-dawn { --water: #4fb3a9; --deep: #23807f; --foam: #effcf3; --sand: #f3dca4; --sky: #ffe3b8; }
 .at-dusk { --water: #5b7fb4; --deep: #38508c; --foam: #ffeadb; --sand: #efc08e; --sky: #ff8d68; }
@@ -70,17 +68,6 @@ kbd kbd { border: none; border-radius: 0.25rem; font-weight: 700; color: var(--p
 .gauge { display: block; height: calc(0.5 * var(--unit)); border-radius: 1rem; background: var(--paper-shade); }
 .gauge > span { display: block; height: 100%; border-radius: inherit; background: var(--gauge-color); }
 
-.dashboard {
-  position: absolute;
-  inset: auto var(--margin) var(--margin);
-  display: flex;
-  align-items: end;
-  justify-content: space-between;
-  pointer-events: none;
-  user-select: none;
-}
-.dashboard > * { pointer-events: auto; }
-
 /* An urge has one color, in the ox's thought and in the list of what he wants. */
 .urge-shore { --urge-color: #7a4a26; }
 .urge-reeds { --urge-color: #3c7d1e; }
@@ -88,48 +75,20 @@ kbd kbd { border: none; border-radius: 0.25rem; font-weight: 700; color: var(--p
 .urge-chase { --urge-color: #c2356f; }
 .urge-veer, .urge-steady, .urge-dash { --urge-color: var(--red); }
 
-/* The hint goes above the buttons, beside the lane. */
-.hint {
-  position: absolute;
-  inset: auto 0 calc(100% + 0.5 * var(--unit)) calc(50% + var(--lane-width) / 2 + 0.5 * var(--unit));
-  text-align: center;
-  pointer-events: none;
-}
-.hint p {
-  display: inline-block;
-  margin: 0;
-  padding: calc(0.45 * var(--unit)) calc(1.1 * var(--unit));
-  border-radius: calc(1.4 * var(--unit));
-  font: 700 calc(1.15 * var(--unit))/1.25 var(--font-heading);
-  color: var(--paper);
-  background: rgb(30 20 18 / 0.8);
-}
-.hint .urgent { background: var(--red); outline: 3px solid var(--gold); }
-
-.corner { position: absolute; inset: var(--margin) var(--margin) auto auto; display: flex; gap: calc(0.5 * var(--unit)); }
-
 /* Any notice of Stet's would lie over the ring or the buttons, so it waits for a pause or the shore. */
 :root:has(.game:not(.paused) .dashboard) #notices { display: none; }
 
 .paused .scene * { animation-play-state: paused !important; }
 
-@media (max-width: 980px) {
-  .hint p { font-size: var(--unit); }
-}
-
 /* An upright window has little room beside the lane, so the hint goes below it with the panels. */
 @media (orientation: portrait) {
   .game { --dashboard-height: calc(12.5 * var(--unit)); --scene-height: var(--fits-above); }
-  .hint { left: 0; }
 }
 
 /* On a phone, the panels are stacked, and the corner keeps clear of the ox's tail. */
 @media (max-width: 660px) and (orientation: portrait) {
   :root { --margin: calc(0.5 * var(--unit)); --largest-unit: min(100vw / 20, 100dvh / 35.5); }
   .game { --dashboard-height: calc(15.5 * var(--unit)); }
-  .dashboard { flex-direction: column; align-items: stretch; gap: calc(0.5 * var(--unit)); --panel-width: auto; }
-  .hint p { padding: calc(0.3 * var(--unit)) calc(0.8 * var(--unit)); font-size: calc(0.9 * var(--unit)); }
-  .corner { flex-direction: column-reverse; }
 }
 
 /* A phone on its side has room for the hint only in a top corner, beyond the ox's thought. */
@@ -141,11 +100,10 @@ kbd kbd { border: none; border-radius: 0.25rem; font-weight: 700; color: var(--p
     font-size: 75%;
   }
   .game { --pad-width: clamp(18 * var(--unit), 38vw, 21 * var(--unit)); }
-  .hint { position: fixed; inset: calc(3.5 * var(--unit)) var(--margin) auto calc(50% + var(--lane-width) * 0.75); }
 }
 
 @media (pointer: coarse) {
-  .game { --text: 1; --small-text: 0.875; --icon-button: 2.75; }
+  .game { --text: 1; --small-text: 0.875; }
   kbd.shortcut { display: none; }
 }
 
@@ -155,7 +113,6 @@ kbd kbd { border: none; border-radius: 0.25rem; font-weight: 700; color: var(--p
   .game { forced-color-adjust: none; background: color-mix(in srgb, var(--deep) 60%, black); }
   .welcome, .results, dialog { forced-color-adjust: auto; }
   .gauge { outline: 1px solid; }
-  .dashboard button, .corner button { outline-color: white; }
 }
 
 @media (prefers-reduced-motion: reduce) {

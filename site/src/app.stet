@@ -1,17 +1,14 @@
 // Rat on the Ox: a race across the zodiac river.
-import icons { Icon }
 import ./art/scene { Scene }
 import ./game
-import ./hints { hint_for }
 import ./keys
 import ./panels/button { Button }
-import ./panels/opinions { Opinions }
-import ./panels/pad { Pad }
+import ./panels/corner { Corner }
+import ./panels/dashboard { Dashboard }
 import ./panels/pause { Paused }
 import ./panels/results { Results }
 import ./panels/standings { Standings }
 import ./panels/welcome { Welcome }
-import ./sound
 
 fn press(event: KeyEvent) {
   if game.phase != :racing { return }
@@ -48,36 +45,4 @@ view Page() {
     <Corner/>
     if game.phase == :paused { <Paused/> }
   </main>
-}
-
-view Corner() {
-  <div class="corner">
-    if game.phase is :racing | :paused {
-      <Button class="paper icon" aria-label="Pause" is_instant={true} on.press={game.pause()}>
-        <Icon name={icons.pause}/>
-      </Button>
-    }
-    if game.phase != :finished {
-      <Button
-        class="paper icon"
-        aria-label={if sound.is_on { "Mute" } else { "Unmute" }}
-        is_instant={true}
-        on.press={sound.toggle()}
-      >
-        <Icon name={if sound.is_on { icons.volume_2 } else { icons.volume_x }}/>
-      </Button>
-    }
-  </div>
-}
-
-view Dashboard() {
-  <div class="dashboard">
-    <Opinions pulls={game.race.ox.pulls(game.race.river)} gaze={game.race.ox.mind.gaze}/>
-    <div class="hint" role="status">
-      if hint_for(game.race, game.news) is some(hint) {
-        <p class.urgent={hint.is_urgent}>{hint.text}</p>
-      }
-    </div>
-    <Pad/>
-  </div>
 }

@@ -19,6 +19,7 @@ button {
   height: auto;
   min-height: 0;
   padding: calc(0.45 * var(--unit)) calc(0.5 * var(--unit));
+  font-size: calc(var(--text) * var(--unit));
   line-height: 1.15;
   --gauge-color: var(--jade);
 }
@@ -39,4 +40,8 @@ button:disabled { opacity: 1; color: #6e5e52; border-color: currentColor; backgr
   .pad { column-gap: calc(0.2 * var(--unit)); }
   button { padding-inline: calc(0.1 * var(--unit)); }
   .gauge { width: 88%; }
+}
+
+@media (forced-colors: active) {
+  button { outline-color: white; }
 }

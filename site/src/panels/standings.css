@@ -4,6 +4,7 @@
   display: flex;
   flex-direction: column;
   gap: calc(1.6 * var(--unit));
+  font-size: calc(var(--text) * var(--unit));
   pointer-events: none;
 }
 
