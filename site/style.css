@@ -10,21 +10,9 @@
   --gold: #f5bd42;
   --peach: #ffb877;
   --jade: #1f7d6d;
-  --margin: var(--unit);
   --radius: 12px;
   --font-heading: "Iowan Old Style", "Palatino Linotype", Palatino, Georgia, serif;
 }
-
-/* All that lies over the race is measured in --unit, and never in rem. It grows with the browser's
-   text until the window is as tight as the tightest one that has this layout at the usual size. */
-:root {
-  --largest-unit: min(100vw / 41.25, 100dvh / 31.25);
-  --usual-unit: 16px;
-  --unit: min(1rem, max(var(--usual-unit), var(--largest-unit)));
-}
-
-/* These are the look's own sizes, which it gives in rem. */
-.game { --text: 0.875; --small-text: 0.8125; }
 
 .at-dawn { --water: #4fb3a9; --deep: #23807f; --foam: #effcf3; --sand: #f3dca4; --sky: #ffe3b8; }
 .at-dusk { --water: #5b7fb4; --deep: #38508c; --foam: #ffeadb; --sand: #efc08e; --sky: #ff8d68; }
@@ -33,17 +21,7 @@
 h1, h2 { font-family: var(--font-heading); }
 kbd kbd { border: none; border-radius: 0.25rem; font-weight: 700; color: var(--paper); background: var(--ink); }
 
-/* The ox and the leap's ring keep to a lane down the middle of the scene, 360 wide for its 930 high.
-   The scene is as large as it can be with that lane between the dashboard's panels, or above them. */
 .game {
-  --lane-share: calc(360 / 930);
-  --pad-width: calc(21 * var(--unit));
-  --dashboard-height: calc(9.75 * var(--unit));
-  --fits-between: calc((100vw - 2 * (var(--margin) + var(--pad-width))) / var(--lane-share));
-  --fits-above: calc(100dvh - var(--margin) - var(--dashboard-height));
-  --scene-height: min(100dvh, max(var(--fits-between), var(--fits-above)));
-  --lane-width: calc(var(--scene-height) * var(--lane-share));
-
   position: fixed;
   inset: 0;
   display: grid;
@@ -65,7 +43,7 @@ kbd kbd { border: none; border-radius: 0.25rem; font-weight: 700; color: var(--p
   box-shadow: 0 3px 0 rgb(0 0 0 / 0.25);
 }
 
-.gauge { display: block; height: calc(0.5 * var(--unit)); border-radius: 1rem; background: var(--paper-shade); }
+.gauge { display: block; height: calc(0.5 * var(--unit)); border-radius: var(--unit); background: var(--paper-shade); }
 .gauge > span { display: block; height: 100%; border-radius: inherit; background: var(--gauge-color); }
 
 /* An urge has one color, in the ox's thought and in the list of what he wants. */
@@ -80,27 +58,63 @@ kbd kbd { border: none; border-radius: 0.25rem; font-weight: 700; color: var(--p
 
 .paused .scene * { animation-play-state: paused !important; }
 
-/* An upright window has little room beside the lane, so the hint goes below it with the panels. */
+/* The race's layout
+
+   The ox and the leap's ring keep to a lane down the middle of the scene, 360 wide for its 930 high.
+   The scene is as large as it can be with that lane between the dashboard's panels, or above them.
+   This file shares out the window in the four layouts below, and each panel's own sheet, in
+   src/panels, arranges it for them.
+
+   The room that the panels take is measured in --unit, which each layout sets in the same way:
+
+     min(1rem, max(USUAL, min(100vw / (WIDTH / USUAL), 100dvh / (HEIGHT / USUAL))))
+
+   USUAL is the layout's size of text, and WIDTH by HEIGHT is a window that its panels just fill at
+   that size. So --unit follows the browser's text, which is 1rem, but grows past USUAL only by as
+   much as the window is larger than that one. */
+
+/* A wide window. 660 by 500 is where the phones' layouts take over. */
+:root {
+  --unit: min(1rem, max(16px, min(100vw / (660 / 16), 100dvh / (500 / 16))));
+  --margin: var(--unit);
+}
+.game {
+  --lane-share: calc(360 / 930);
+  --pad-width: calc(21 * var(--unit));
+  --dashboard-height: calc(9.75 * var(--unit));
+  --fits-between: calc((100vw - 2 * (var(--margin) + var(--pad-width))) / var(--lane-share));
+  --fits-above: calc(100dvh - var(--margin) - var(--dashboard-height));
+  --scene-height: min(100dvh, max(var(--fits-between), var(--fits-above)));
+  --lane-width: calc(var(--scene-height) * var(--lane-share));
+}
+
+/* An upright window, which keeps that unit. The lane is always above the panels and the hint. */
 @media (orientation: portrait) {
   .game { --dashboard-height: calc(12.5 * var(--unit)); --scene-height: var(--fits-above); }
 }
 
-/* On a phone, the panels are stacked, and the corner keeps clear of the ox's tail. */
+/* An upright phone, whose panels are stacked. 320 by 568 is the smallest. */
 @media (max-width: 660px) and (orientation: portrait) {
-  :root { --margin: calc(0.5 * var(--unit)); --largest-unit: min(100vw / 20, 100dvh / 35.5); }
+  :root {
+    --unit: min(1rem, max(16px, min(100vw / (320 / 16), 100dvh / (568 / 16))));
+    --margin: calc(0.5 * var(--unit));
+  }
   .game { --dashboard-height: calc(15.5 * var(--unit)); }
 }
 
-/* A phone on its side has room for the hint only in a top corner, beyond the ox's thought. */
+/* A phone on its side, whose text is smaller. 660 by 321 is about the smallest that has a pad of
+   full width. */
 @media (max-height: 500px) and (orientation: landscape) {
   :root {
-    --margin: calc(0.5 * var(--unit));
-    --largest-unit: min(100vw / 55, 100dvh / 26.75);
-    --usual-unit: 12px;
     font-size: 75%;
+    --unit: min(1rem, max(12px, min(100vw / (660 / 12), 100dvh / (321 / 12))));
+    --margin: calc(0.5 * var(--unit));
   }
   .game { --pad-width: clamp(18 * var(--unit), 38vw, 21 * var(--unit)); }
 }
+
+/* The sizes of the panels' text, in units. They're the look's own, which it gives in rem. */
+.game { --text: 0.875; --small-text: 0.8125; }
 
 @media (pointer: coarse) {
   .game { --text: 1; --small-text: 0.875; }

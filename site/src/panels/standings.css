@@ -18,7 +18,7 @@ p { display: grid; min-width: 5.25em; margin: 0; padding: 0.35em 0.55em; font-si
   flex: 1;
   width: calc(0.5 * var(--unit));
   margin-left: calc(var(--margin) + var(--unit));
-  border-radius: 1rem;
+  border-radius: var(--unit);
   background: rgb(255 255 255 / 0.45);
 }
 
@@ -28,7 +28,7 @@ p { display: grid; min-width: 5.25em; margin: 0; padding: 0.35em 0.55em; font-si
   position: absolute;
   inset: 100% calc(-1.2 * var(--unit)) calc(-0.6 * var(--unit));
   border: 2px solid var(--ink);
-  border-radius: 1rem;
+  border-radius: var(--unit);
   background: var(--gold);
 }
 
