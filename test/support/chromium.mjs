@@ -83,8 +83,8 @@ class Tab {
   }
 
   // `key` is what the key types, and `code` is its place.
-  async press(key, code = key, modifiers = 0) {
-    for (const type of ["keyDown", "keyUp"]) await this.send("Input.dispatchKeyEvent", { type, key, code, modifiers });
+  async press(key, code = key) {
+    for (const type of ["keyDown", "keyUp"]) await this.send("Input.dispatchKeyEvent", { type, key, code });
   }
 
   wait(ms) {

@@ -1,18 +1,13 @@
 // The windows, pointers and sizes of text that a layout is tried with.
 import assert from "node:assert/strict";
+import { readFileSync } from "node:fs";
 
-// Phones, both sides of each change in the layout, and more that are drawn at random.
-function windows() {
-  const sizes = [[320, 568], [360, 700], [390, 844], [768, 1024], [720, 1280], [980, 981]];
-  for (const short of [320, 370, 500, 501, 568, 660, 661, 1440]) {
-    for (const long of [568, 660, 661, 980, 981, short * 4]) if (long > short) sizes.push([short, long]);
-  }
+// The page tests read this file too.
+export const layouts = JSON.parse(readFileSync(new URL("layouts.json", import.meta.url)));
 
-  let seed = 1;
-  const below = (limit) => (seed = (seed * 48271) % 2147483647) % limit;
-  for (let i = 0; i < 30; i++) sizes.push([320 + below(700), 568 + below(900)]);
-  return sizes.flatMap(([short, long]) => [[short, long], [long, short]]);
-}
+// The edge cases are on both sides of each change in the layout, or very long and thin.
+const both_ways = [...layouts.edge_cases, ...layouts.drawn_at_random].flatMap(([a, b]) => [[a, b], [b, a]]);
+const windows = [...layouts.phones, ...layouts.tablets_and_desktops, ...both_ways];
 
 export const set_text_size = (tab, standard) => tab.send("Page.setFontSizes", { fontSizes: { standard } });
 
@@ -23,7 +18,7 @@ export async function spoiled_layouts(tab, look) {
   for (const has_touch of [true, false]) {
     await tab.send("Emulation.setTouchEmulationEnabled", { enabled: has_touch });
     assert.equal(await tab.run(() => matchMedia("(pointer: coarse)").matches), has_touch);
-    for (const [width, height] of windows()) {
+    for (const [width, height] of windows) {
       await tab.resize(width, height);
       for (const found of await look(width >= 1280 && height >= 800)) {
         spoiled.push(`${width} by ${height}${has_touch ? " with touch" : ""}, ${found}`);

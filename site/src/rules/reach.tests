@@ -1,4 +1,5 @@
 // How far from the ox the leap's ring can be, for the tests of the layout.
+import ../helpers/layouts { Reach, layouts }
 import ./mind { full_turn }
 import ./ox { Ox, top_speed }
 import ./players { Player }
@@ -37,7 +38,7 @@ fn every_footing() -> List<Point> {
 }
 
 // The top left and bottom right of all the places where the ring's center can be, from his crown.
-pub fn ring_reach() -> (Point, Point) {
+fn ring_reach() -> (Point, Point) {
   var least = Point {}, most = Point {}
   footings = every_footing()
   for ox in every_heading() {
@@ -58,6 +59,11 @@ pub fn ring_reach() -> (Point, Point) {
 test "the ring reaches furthest sideways from the tail, and furthest ahead from an ear" {
   (least, most) = ring_reach()
   expect (least.x.round(), most.x.round(), most.y.round()) == (-106.0, 106.0, 555.0)
+}
+
+test "test/race_layout.mjs is given that reach to keep clear" {
+  (least, most) = ring_reach()
+  expect layouts().ring_reach == Reach { side: max(-least.x, most.x).ceil(), ahead: most.y.ceil() }
 }
 
 test "no race puts the ring beyond that reach" (crossing: Crossing, seed: u32) {

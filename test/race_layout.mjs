@@ -1,8 +1,10 @@
 #!/usr/bin/env node
-// The race's layout at each size of the browser's text, in windows from the smallest phone's up.
+// The race's panels at rest, in every window, with each pointer and at each size of text. Only this
+// checks that they're clear of all the places where the ox or the ring can ever be, that no label
+// spills over, and that the labels grow. site/src/windows.tests watches a race in motion.
 import assert from "node:assert/strict";
 import { with_tab } from "./support/chromium.mjs";
-import { set_text_size, spoiled_layouts } from "./support/devices.mjs";
+import { layouts, set_text_size, spoiled_layouts } from "./support/devices.mjs";
 
 // How far the ox is drawn from his crown, in the river's units. The horns' spot is 104 across.
 function reach_of_ox() {
@@ -14,6 +16,12 @@ function reach_of_ox() {
     side: Math.max(...parts.flatMap((part) => [x - part.left, part.right - x])) / scale,
     back: Math.max(...parts.map((part) => y - part.top)) / scale,
   };
+}
+
+// How far the ring is drawn from its center, in the river's units.
+function size_of_ring() {
+  const ring = find(".landing ellipse"), edge = parseFloat(getComputedStyle(ring).strokeWidth) / 2;
+  return { side: ring.rx.baseVal.value + edge, ahead: ring.ry.baseVal.value + edge };
 }
 
 // Names all that's wrong with the layout. `reach` is where the ox or the ring can be.
@@ -30,13 +38,21 @@ function faults(reach) {
     spot.x + (52 - reach.side) * scale, spot.y + (52 - reach.back) * scale,
     2 * reach.side * scale, (reach.back + reach.ahead) * scale,
   );
-  if (!holds(screen, lane) || scale < 0.33) found.push("the ox's lane is cut off or tiny");
+  const watched = [lane, ...all(".landing, .scene :is(.ox, .wet, .tail, .leg)").map(box)];
+  if (!watched.every((it) => holds(screen, it))) found.push("the ox's lane is cut off");
   if (all("button").length !== 8) found.push("there aren't eight buttons");
+
+  // It would be easy to make room by shrinking the ox to a speck, or by squeezing the panels.
+  if (scale < 0.33) found.push("the ox is tiny");
+  if (all(".gauge").filter((it) => box(it).width >= 40).length !== 9) found.push("a gauge is tiny");
+  for (const it of all(".hint p, .opinions, .pad, .pad button")) {
+    if (it.scrollWidth > it.clientWidth) found.push(`${name(it)} is too narrow`);
+  }
 
   const panels = all(".hint p, .opinions, button, .standings p");
   for (const it of [...panels, ...all(".course, .marker")]) {
     if (!holds(screen, box(it))) found.push(`${name(it)} is cut off`);
-    if (meets(lane, box(it))) found.push(`${name(it)} lies over the ox or the ring`);
+    if (watched.some((place) => meets(place, box(it)))) found.push(`${name(it)} lies over the ox or the ring`);
   }
 
   for (const it of panels) {
@@ -70,14 +86,23 @@ async function race_to_the_leap(tab) {
   const straight = await tab.run(reach_of_ox);
   await tab.press("ArrowLeft");
   await tab.wait(850);
+  assert.match(await tab.run(() => find(".ox").getAttribute("transform")), /rotate\(28\.0\)/);
   const turned = await tab.run(reach_of_ox);
   await tab.press("ArrowDown");
   await tab.wait_for(".landing");
+  await tab.run(async () => {
+    const y = (selector) => find(selector).transform.baseVal[0].matrix.f;
+    while (!find(".far-bank") || y(".landing") <= y(".far-bank") - 60) await next_frame();
+  });
   assert.match(await tab.run(() => find(".hint").textContent), /^Get to the horns/);
 
-  // rules/reach.tests works out how far the ring's center goes, and it's 90 by 46 with its stroke.
-  const side = Math.max(straight.side, turned.side, 106 + 45);
-  return { side, back: Math.max(straight.back, turned.back), ahead: 555 + 23 };
+  // rules/reach.tests checks `ring_reach` against the rules.
+  const ring = await tab.run(size_of_ring);
+  return {
+    side: Math.max(straight.side, turned.side, layouts.ring_reach.side + ring.side),
+    back: Math.max(straight.back, turned.back),
+    ahead: layouts.ring_reach.ahead + ring.ahead,
+  };
 }
 
 async function look_at_race(tab, reach, is_roomy) {
